@@ -1,0 +1,20 @@
+# Notes
+
+## Open questions
+- **Should one missing test hold up the whole pressing?** It does here. Any stand-in, such as zero
+  or the average, would move oil between growers without their agreement.
+- **Is it fair that a tie always goes to the earlier name?** It's repeatable and anyone can check
+  it, and it's worth at most one gram a pressing.
+- **Which test results are impossible?** Here, those below 0% or above 100%. The spec gives no
+  range for real olives, so a slip such as 81% for 18% is accepted.
+
+## Rules that must always hold
+1. The shares are whole grams, and add up to exactly what's in the tank.
+2. My claim is the weight times the tested percentage of each of my deliveries, added up.
+3. I get my exact share rounded down, and at most one leftover gram. So I'm never a whole gram away
+   from my exact share.
+4. Nobody gets a leftover gram ahead of me if I lost a larger fraction, however slightly larger.
+5. Shuffling the file, or splitting a delivery into two lines, never changes anyone's share.
+6. Nothing is guessed. If a test is missing or impossible, or a line can't be read, nobody gets a
+   share until it's mended.
+7. The statement shows the figures that my share really came from.
