@@ -10,40 +10,50 @@ pub data Claim { grower: Text, amount: Amount }
 // `lost` compares the fractions with no rounding.
 pub data Share { basis: Claim, rounded_down: Amount, lost: Amount, gets_leftover: Bool }
 
-pub fn Share.grams(self) -> Int { @rounded_down + Int(@gets_leftover) }
+// What the grower takes home.
+pub fn Share.grams(self) -> i128 {
+  claim result == @rounded_down + if @gets_leftover { 1 } else { 0 }
+
+  i128(@rounded_down) + Int(@gets_leftover)
+}
 
 pub spec fn total_of(claims: [Claim]) -> Int { claims.sum(each => each.amount) }
 
-// Returns a share for each claim, in the order in which leftover grams are handed out.
-pub fn apportion(tank: Amount, claims: [Claim], total: Int) -> List<Share> {
-  proved require total == total_of(claims), total > 0
-
-  // Each claim has one share, and the shares add up to the tank.
-  claim is_permutation(result.map(share => share.basis), claims)
-  claim result.sum(share => share.rounded_down + Int(share.gets_leftover)) == tank
-
-  // Everyone first gets their exact share, rounded down.
-  claim every share in result {
+// Everyone first gets their exact share, rounded down.
+pub spec fn are_rounded_down(shares: [Share], tank: Int, total: Int) -> Bool {
+  total > 0 and every share in shares {
     share.rounded_down == tank * share.basis.amount / total
       and share.lost == tank * share.basis.amount % total
   }
+}
 
-  // Whoever gets a leftover gram lost more than whoever doesn't, or as much with an earlier name.
-  claim every winner in result {
-    every other in result {
+// Whoever gets a leftover gram lost more than whoever doesn't, or as much with an earlier name.
+pub spec fn largest_losses_win(shares: [Share]) -> Bool {
+  every winner in shares {
+    every other in shares {
       if winner.gets_leftover and not other.gets_leftover {
         winner.lost > other.lost
           or (winner.lost == other.lost and winner.basis.grower <= other.basis.grower)
       }
     }
   }
+}
 
-  // Nobody ends up a whole gram from their exact share, so a claim of nothing gets nothing.
-  claim every share in result {
-    -total
-      < (share.rounded_down + Int(share.gets_leftover)) * total - tank * share.basis.amount
-      < total
+// Nobody ends up a whole gram from their exact share, so a claim of nothing gets nothing.
+pub spec fn are_within_a_gram(shares: [Share], tank: Int, total: Int) -> Bool {
+  every share in shares {
+    -total < share.grams() * total - tank * share.basis.amount < total
   }
+}
+
+// Returns a share for each claim, in the order in which leftover grams are handed out.
+pub fn apportion(tank: Amount, claims: [Claim], total: Int) -> List<Share> {
+  proved require total == total_of(claims), total > 0
+  claim is_permutation(result.map(share => share.basis), claims)
+  claim result.sum(share => share.grams()) == tank
+  claim are_rounded_down(result, tank, total)
+  claim largest_losses_win(result)
+  claim are_within_a_gram(result, tank, total)
 
   var shares = round_down(tank, claims, total)
   spec unranked = shares
@@ -57,12 +67,7 @@ pub fn apportion(tank: Amount, claims: [Claim], total: Int) -> List<Share> {
 fn round_down(tank: Amount, claims: [Claim], total: Int) -> List<Share> {
   proved require total == total_of(claims), total > 0
   claim result.map(share => share.basis) == claims
-  claim every share in result {
-    share.rounded_down == tank * share.basis.amount / total
-      and share.lost == tank * share.basis.amount % total
-      and not share.gets_leftover
-  }
-
+  claim are_rounded_down(result, tank, total)
   claim result.sum(share => share.rounded_down) * total + result.sum(share => share.lost)
     == tank * total
 
@@ -92,12 +97,11 @@ fn hand_out(ranked: [Share], leftover: Int) -> List<Share> {
   }
 
   claim result.map(share => share.basis) == ranked.map(share => share.basis)
-  claim result.sum(share => share.rounded_down + Int(share.gets_leftover))
-    == ranked.sum(share => share.rounded_down) + leftover
+  claim result.sum(share => share.grams()) == ranked.sum(share => share.rounded_down) + leftover
 
   var shares = List<Share>()
   for at, share in ranked {
-    invariant shares.sum(done => done.rounded_down + Int(done.gets_leftover))
+    invariant shares.sum(done => done.grams())
       == ranked[..at].sum(done => done.rounded_down) + min(at, leftover)
 
     shares.push(Share { ..share, gets_leftover: at < leftover })

@@ -6,7 +6,7 @@ fn grams_for(tank: Amount, amounts: [Amount]) -> List<Int> {
   for at, amount in amounts { claims.push(Claim { grower: at.zero_pad(9), amount }) }
   apportion(tank, claims.reversed(), amounts.sum())
     .sorted_by(share => share.basis.grower[..])
-    .map(share => share.grams())
+    .map(share => Int(share.grams()))
 }
 
 test "shares that come out whole are left alone" {
