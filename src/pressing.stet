@@ -131,3 +131,73 @@ pub fn divide(tank: Grams, deliveries: [Delivery]) -> Division {
   proof permutation_distinct(shares.map(share => share.basis), claims, basis => basis.grower)
   Division { total, shares }
 }
+
+// True if each grower claims the same in both lists, however it's spread over lines.
+spec fn have_same_claims(a: [Delivery], b: [Delivery]) -> Bool {
+  every grower: Text {
+    has_delivered(grower, a) == has_delivered(grower, b)
+      and claim_of(grower, a) == claim_of(grower, b)
+  }
+}
+
+proof fn only_claims_matter(tank: Grams, a: [Delivery], b: [Delivery]) {
+  require have_same_claims(a, b)
+  claim if divide(tank, a) returns first {
+    if divide(tank, b) returns second { first == second }
+  }
+
+  if divide(tank, a) returns _ {
+    if divide(tank, b) returns _ {
+      prove every basis in combine(a) { combine(b).has(basis) }
+      prove every basis in combine(b) { combine(a).has(basis) }
+      same_members_sorted(combine(a), combine(b), (x, y) => x.grower < y.grower)
+    }
+  }
+}
+
+// Shuffling the deliveries never changes anyone's share.
+pub proof fn shuffling_changes_nothing(tank: Grams, deliveries: [Delivery], shuffled: [Delivery]) {
+  require is_permutation(deliveries, shuffled)
+  claim if divide(tank, deliveries) returns division { divide(tank, shuffled) == division }
+
+  permutation_sum(deliveries, shuffled, delivery => delivery.fruit)
+  permutation_sum(deliveries, shuffled, delivery => delivery.fruit * delivery.oil)
+  prove every grower: Text { claim_of(grower, deliveries) == claim_of(grower, shuffled) } by {
+    permutation_sum(deliveries, shuffled, delivery => if delivery.grower == grower {
+      delivery.fruit * delivery.oil
+    } else {
+      0
+    })
+  }
+
+  only_claims_matter(tank, deliveries, shuffled)
+}
+
+// Splitting a delivery into two lines never changes anyone's share.
+pub proof fn splitting_changes_nothing(
+  tank: Grams,
+  deliveries: [Delivery],
+  at: Int,
+  first: Delivery,
+  second: Delivery,
+  split: [Delivery],
+) {
+  require 0 <= at < deliveries.size
+  require first.grower == deliveries[at].grower, second.grower == deliveries[at].grower
+  require first.oil == deliveries[at].oil, second.oil == deliveries[at].oil
+  require first.fruit + second.fruit == deliveries[at].fruit
+  require split == deliveries[..at] + [first, second] + deliveries[at + 1..]
+  claim if divide(tank, deliveries) returns division { divide(tank, split) == division }
+
+  prove deliveries == deliveries[..at] + [deliveries[at]] + deliveries[at + 1..]
+  prove first.fruit * first.oil + second.fruit * second.oil
+    == deliveries[at].fruit * deliveries[at].oil
+  prove deliveries.sum(delivery => delivery.fruit) == split.sum(delivery => delivery.fruit)
+  prove all_claims(deliveries) == all_claims(split)
+  prove every grower: Text { claim_of(grower, deliveries) == claim_of(grower, split) }
+  prove every grower: Text {
+    has_delivered(grower, deliveries) == has_delivered(grower, split)
+  }
+
+  only_claims_matter(tank, deliveries, split)
+}
