@@ -1,0 +1,75 @@
+// Reads the three kinds of cell in a pressing file: a name, a weight and a test result.
+import decimal
+import unicode
+import ./pressing { Grams, PartsPerMillion }
+
+// The cases that hold a Text hold the cell as it was written.
+pub type Mistake =
+  | missing_name
+  | unprintable_name
+  | missing_weight
+  | unreadable_weight(Text)
+  | impossible_weight(Text)
+  | missing_test
+  | unreadable_test(Text)
+  | impossible_test(Text)
+
+pub fn Mistake.message(self) -> Text {
+  match self {
+    :missing_name => "the grower's name is missing"
+    :unprintable_name => "the grower's name has a control character in it"
+    :missing_weight => "the weight is missing"
+    :unreadable_weight(cell) =>
+      "can't read the weight \"{cell}\": write it to the gram, as in 412.5 kg or 412500 g"
+    :impossible_weight(cell) =>
+      "the weight \"{cell}\" is impossible: it must be from 0 to {pressing.max_grams / 1000} kg"
+    :missing_test => "the test result is missing"
+    :unreadable_test(cell) =>
+      "can't read the test result \"{cell}\": write it as in 18.25%, with up to 4 decimals"
+    :impossible_test(cell) => "the test result \"{cell}\" is impossible: it must be from 0% to 100%"
+  }
+}
+
+// Names with the same `key` are the same grower. Keys also put growers in order.
+pub data Name { key: Text, spelling: Text }
+
+// Drops whatever could make two names differ while they look the same on paper.
+pub fn read_name(cell: Str) -> Name {
+  var visible = ""
+  for c in cell.chars {
+    if not unicode.is_default_ignorable(c) { visible.push_char(c) }
+  }
+
+  spelling = unicode.nfc(unicode.words(visible).join(" "))
+  if spelling.is_empty() { fail Mistake.missing_name }
+  if spelling.chars.any(c => c.is_unsafe_to_print()) { fail Mistake.unprintable_name }
+
+  // Decomposing the key sorts Álvarez among the As, and not after Z.
+  Name { key: unicode.nfd(unicode.name_key(spelling)), spelling }
+}
+
+// The unit is required, since a guess could be wrong by a factor of a thousand.
+pub fn read_weight(cell: Str) -> Grams {
+  written = unicode.trim(cell)
+  if written.is_empty() { fail Mistake.missing_weight }
+  grams = parse_grams(written.lower_ascii()) else fail Mistake.unreadable_weight(written)
+  Grams.of(grams) else fail Mistake.impossible_weight(written)
+}
+
+fn parse_grams(written: Str) -> Int? {
+  if written.strip_suffix("kg") is some(kilograms) {
+    return decimal.read(unicode.trim(kilograms), 3)
+  }
+
+  // This refuses 184.000 g, which is how much of Europe writes 184000 g.
+  decimal.read_entered(unicode.trim(try written.strip_suffix("g")), 0)
+}
+
+// The % is required, since a spreadsheet may save 18% as 0.18.
+pub fn read_test(cell: Str) -> PartsPerMillion {
+  written = unicode.trim(cell)
+  if written.is_empty() { fail Mistake.missing_test }
+  percent = written.strip_suffix("%") else fail Mistake.unreadable_test(written)
+  parts = decimal.read(unicode.trim(percent), 4) else fail Mistake.unreadable_test(written)
+  PartsPerMillion.of(parts) else fail Mistake.impossible_test(written)
+}

@@ -1,0 +1,47 @@
+test "a weight is read exactly, in either unit" (grams: Grams) {
+  expect read_weight("{grams} g") == grams
+  expect read_weight("{grams / 1000}.{(grams % 1000).zero_pad(3)} kg") == grams
+}
+
+test "a weight's spaces and capitals don't matter" {
+  expect read_weight(each("412.5kg", " 412.5 KG ", "412.5\u{a0}kg", "412500g")) == 412_500
+}
+
+test "a weight is never guessed or rounded" {
+  expect read_weight(" ") fails :missing_weight
+  cell = each("412", "kg", "412 lb", "5 mg", "1,250 kg", "1 250 kg", "0.0005 kg", "184.000 g")
+  expect read_weight(cell) fails :unreadable_weight(_)
+  expect read_weight(each("-1 g", "9000000000.001 kg")) fails :impossible_weight(_)
+}
+
+test "a test result is read exactly" (parts: PartsPerMillion) {
+  expect read_test("{parts / 10_000}.{(parts % 10_000).zero_pad(4)}%") == parts
+}
+
+test "a test result runs from 0% to 100%" {
+  expect read_test("0%") == 0
+  expect read_test(" 18.25 % ") == 182_500
+  expect read_test("100%") == 1_000_000
+  expect read_test(each("-0.0001%", "100.0001%", "182%")) fails :impossible_test(_)
+}
+
+test "a test result is never guessed or rounded" {
+  expect read_test("") fails :missing_test
+  expect read_test(each("%", "n/a", "NaN%", "0.18", "18,2%", "18.33333%")) fails :unreadable_test(_)
+}
+
+test "names that look the same, or differ only in case, are one grower" {
+  other = each("JOSÉ RUIZ", " josé \t ruiz ", "Jose\u{301}\u{a0}Ruiz", "José\u{200b} Ruiz\u{200f}")
+  expect read_name(other).key == read_name("José Ruiz").key
+}
+
+test "accents count, and sort with their letter" {
+  expect read_name("José").key != read_name("Jose").key
+  expect read_name("Álvarez").key < read_name("bruno").key
+}
+
+test "a name is tidied, and has to be printable" {
+  expect read_name("  Ana   DÍAZ ").spelling == "Ana DÍAZ"
+  expect read_name(each("", " ", "\u{200b}")) fails :missing_name
+  expect read_name("Ana\u{1b}[2J") fails :unprintable_name
+}
