@@ -1,0 +1,58 @@
+fn problems_in(text: Str) -> List<Text> {
+  _ = parse(text) catch e { return e.problems }
+  []
+}
+
+test "a file has a tank and deliveries, in any order" {
+  maria = Delivery { grower: "maria", spelling: "Maria", fruit: 412_500, oil: 182_000 }
+  text = each(
+    "tank, 70 kg\nMaria, 412.5 kg, 18.2%\n",
+    "Maria, 412.5 kg, 18.2%\n\n# Luca's \"late, 5 kg, 9%\n#\nTank, 70000 g",
+    "\u{feff}tank,70 kg,\r\n,,\r\n\"Maria\",412.5 kg,18.2%\r\n",
+    "tank, 70 kg\n# An old Mac's line ending\rMaria, 412.5 kg, 18.2%",
+  )
+  expect parse(text) == Pressing { tank: 70_000, deliveries: [maria] }
+}
+
+test "a name in quotes may have a comma" {
+  expect parse("tank, 1 g\n \"Rossi, M.\" , 1 kg, 2%").deliveries[0].spelling == "Rossi, M."
+}
+
+test "every bad line is reported, by its number" {
+  text = "tank, 1 kg\r\nAna, 5 kg\r\n\r\nBo, 5 kg, 182%\r\nCy, 5 kg, 9%\r\n, 5 kg, 9%\r\nDi,, 9%"
+  expect problems_in(text) == [
+    "line 2: the test result is missing",
+    "line 4: the test result \"182%\" is impossible: it must be from 0% to 100%",
+    "line 6: the grower's name is missing",
+    "line 7: the weight is missing",
+  ]
+}
+
+test "there's exactly one tank" {
+  expect problems_in("") == ["the tank is missing: add a line such as: tank, 184.35 kg"]
+  expect problems_in("tank") == ["line 1: the weight is missing"]
+  expect problems_in("tank, 1 g\ntank, 1 g") == ["line 2: the tank was already given on line 1"]
+  expect problems_in("tank, 184,35 kg") == ["line 1: {explain(:extra_tank_cells)}"]
+}
+
+test "a decimal comma is never misread" {
+  expect problems_in("tank, 1 g\nAna, 412,5 kg, 18%")
+    == ["line 2: {explain(:extra_delivery_cells)}"]
+  expect problems_in("tank, 1 g\nAna, 412 kg, 18,5%")
+    == ["line 2: {explain(:extra_delivery_cells)}"]
+}
+
+test "member #12 isn't dropped as a comment" {
+  expect problems_in("tank, 1 g\n#12, 5 kg, 9%") == ["line 2: {explain(:hash_before_name)}"]
+}
+
+test "an open quote doesn't swallow the next line" {
+  expect problems_in("\"Ana, 5 kg, 9%\ntank, 1 g") == ["line 1: {explain(:bad_quotes)}"]
+}
+
+test "a damaged file is read or refused, and never panics" (position: u8, new_char: Char?) {
+  var chars = "# Monday\ntank, 184.35 kg\n\"Rossi, M.\", 412500 g, 18.2%\n".char_list()
+  at = Int(position) % chars.size
+  if new_char is some(c) { chars[at] = c } else { chars.truncate(at) }
+  _ = problems_in(chars.map(c => "{c}").join(""))
+}
