@@ -1,0 +1,167 @@
+// Writes the statement that shows how each share was reached. It has no line numbers, and all of it
+// is sorted, so a shuffled file gives the same statement.
+import decimal
+import unicode
+import ./apportion { Share }
+import ./pressing { Delivery, Division, Grams }
+
+type Statement {
+  tank: Grams,
+  deliveries: List<Delivery>,
+  total_claim: Int,
+  ranked: List<Share>,
+  by_name: List<Share>,
+  spellings: Map<Text, Text>,
+  claim_format: ColumnFormat,
+  common_factor: Int,  // This divides `total_claim` and every share's `lost`.
+}
+
+pub fn write(tank: Grams, deliveries: [Delivery], division: Division) -> Text {
+  statement = Statement {
+    tank,
+    deliveries: deliveries.sorted_by(each => (each.grower[..], each.fruit, each.oil)),
+    total_claim: division.total,
+    ranked: division.shares,
+    by_name: division.shares.sorted_by(share => share.basis.grower[..]),
+    spellings: choose_spellings(deliveries),
+    claim_format: ColumnFormat.fitting(deliveries.map(delivery => delivery.claimed()), 6),
+    common_factor: common_factor(division),
+  }
+
+  [
+    "Oil in the tank: {tank} g\n",
+    statement.claims(),
+    statement.exact_shares(),
+    statement.leftovers(),
+    statement.final_shares(),
+  ].join("\n")
+}
+
+// Of a grower's spellings, takes the one that sorts first, and not the one that the file has first.
+fn choose_spellings(deliveries: [Delivery]) -> Map<Text, Text> {
+  var spellings = Map<Text, Text>()
+  for delivery in deliveries {
+    edit chosen = spellings.get_or_insert(delivery.grower, delivery.spelling)
+    if delivery.spelling < chosen { chosen = delivery.spelling }
+  }
+
+  spellings
+}
+
+fn common_factor(division: Division) -> Int {
+  var factor = division.total
+  for share in division.shares { factor = factor.gcd(share.lost) }
+  factor
+}
+
+fn Statement.name_of(self, grower: Str) -> Text {
+  @spellings.get(grower) else panic("every grower has a delivery")
+}
+
+// All fractions keep one denominator, so that a reader can compare them.
+fn Statement.fraction_lost(self, share: Share) -> Text {
+  if share.lost == 0 { return "0" }
+  "{share.lost / @common_factor}/{@total_claim / @common_factor}"
+}
+
+fn Statement.claims(self) -> Text {
+  fruit = ColumnFormat.fitting(@deliveries.map(delivery => Int(delivery.fruit)), 3)
+  oil = ColumnFormat.fitting(@deliveries.map(delivery => Int(delivery.oil)), 4)
+  var rows: Rows = [["Grower", "Fruit (kg)", "Oil (%)", "Claim (g)"]]
+  for delivery in @deliveries {
+    rows.push([
+      @name_of(delivery.grower),
+      fruit.show(delivery.fruit),
+      oil.show(delivery.oil),
+      @claim_format.show(delivery.claimed()),
+    ])
+  }
+
+  all_fruit = fruit.show(@deliveries.sum(delivery => Int(delivery.fruit)))
+  section("1. Each delivery claims its weight times its tested oil content.", rows, total: [
+    "Total",
+    all_fruit,
+    "",
+    @claim_format.show(@total_claim),
+  ])
+}
+
+fn Statement.exact_shares(self) -> Text {
+  var rows: Rows = [["Grower", "Claims (g)", "Rounded down (g)", "Fraction lost"]]
+  for share in @by_name {
+    rows.push([
+      @name_of(share.basis.grower),
+      @claim_format.show(share.basis.amount),
+      "{share.rounded_down}",
+      @fraction_lost(share),
+    ])
+  }
+
+  total = @claim_format.show(@total_claim)
+  section("2. A grower's exact share is {@tank} g x their claims / {total}.", rows, total: [
+    "Total",
+    total,
+    "{@by_name.sum(share => Int(share.rounded_down))}",
+  ])
+}
+
+fn Statement.leftovers(self) -> Text {
+  leftover = @ranked.count(share => share.gets_leftover)
+  if leftover == 0 {
+    return "3. Every share came out whole, so nothing is left over.\n"
+  }
+
+  var rows: Rows = [["Grower", "Fraction lost", "About", "Leftover (g)"]]
+  for share in @ranked {
+    thousandths = share.lost.mul_div(1000, @total_claim, :half_up) else panic("it's at most 1000")
+    rows.push([
+      @name_of(share.basis.grower),
+      @fraction_lost(share),
+      decimal.text(thousandths, 3),
+      "{Int(share.gets_leftover)}",
+    ])
+  }
+
+  var heading = "3. That leaves {leftover} g. The largest fractions lost get one gram apiece."
+  if @ranked[leftover - 1].lost == @ranked[leftover].lost {
+    heading.add("\n   There was an exact tie for the last gram, settled in order of name.")
+  }
+
+  section(heading, rows, total: ["Total", "", "", "{leftover}"])
+}
+
+fn Statement.final_shares(self) -> Text {
+  var rows: Rows = [["Grower", "Share (g)"]]
+  for share in @by_name { rows.push([@name_of(share.basis.grower), "{share.grams()}"]) }
+  section("4. Each grower takes home:", rows, total: [
+    "Total",
+    "{@by_name.sum(share => share.grams())}",
+  ])
+}
+
+type Rows = List<List<Text>>
+
+// A blank line sets the total apart, since a grower could be called Total too.
+fn section(heading: Str, take rows: Rows, take total: List<Text>) -> Text {
+  rows.push([])
+  rows.push(total)
+  "{heading}\n\n{unicode.format_table(rows, [:left, :right, :right, :right])}"
+}
+
+// Shows a column of counts as decimals that line up, without zeros that all of them end in.
+type ColumnFormat { divisor: Int, places: decimal.Places }
+
+fn ColumnFormat.fitting(counts: [Int], places: decimal.Places) -> ColumnFormat {
+  var format = ColumnFormat { divisor: 1, places }
+  while format.places > 0 and counts.all(count => count % (format.divisor * 10) == 0) {
+    format = ColumnFormat { divisor: format.divisor * 10, places: format.places - 1 }
+  }
+
+  format
+}
+
+fn ColumnFormat.show(self, count: Int) -> Text {
+  require count % @divisor == 0  // Nothing is rounded for show.
+
+  decimal.text(count / @divisor, @places)
+}
