@@ -1,0 +1,69 @@
+// These tests run the real main on a simulated machine.
+import server/scenarios { CommandResult, run_command, start_command, write_file }
+
+fn with_tool(scene: fn()) {
+  text = "tank, 900 g\nAna, 5 kg, 10%\nBo, 5 kg, 20%\n"
+  scenarios.run(main, autostart: false, files: [("pressing.txt", text.bytes)], scene)
+}
+
+// Returns the rows of the statement's last table, each as "name grams".
+fn shares_in(result: CommandResult) -> List<Text> {
+  (_, some(last_table)) = result.stdout.cut_text("Share (g)\n") else return []
+  last_table.lines().filter(line => not line.is_blank()).map(line => line.words().list().join(" "))
+}
+
+fn refusal(problems: [Str]) -> CommandResult {
+  lines = problems.map(problem => "oilshare: {problem}\n").join("")
+  CommandResult { exit_code: 1, stderr: "{lines}oilshare: nothing was divided\n" }
+}
+
+test "a file is divided" with scenarios {
+  with_tool(() => {
+    result = run_command("pressing.txt")
+    expect result.exit_code == 0 and result.stderr == ""
+    expect shares_in(result) == ["Ana 300", "Bo 600", "Total 900"]
+  })
+}
+
+test "if anything is wrong with the file, nobody gets a share" with scenarios {
+  with_tool(() => {
+    expect run_command("-", input: "tank, 9 g\nAna, 5 kg, 9%\nBo, 5 kg\nCy, 5 kg, -2%") == refusal([
+      "line 3: the test result is missing",
+      "line 4: the test result \"-2%\" is impossible: it must be from 0% to 100%",
+    ])
+    expect run_command("-", input: "tank, 9 g\nAna, 5 kg, 0%")
+      == refusal(["no delivery has any oil in it, so there are no claims to divide by"])
+    expect run_command("-", input: "tank, 9 g\nAna, 9000000000 kg, 9%\nBo, 1 g, 9%")
+      == refusal(["the fruit adds up to more than 9000000000 kg"])
+
+    write_file("latin1.txt", concat(["tank, 9 g\nJos", [0xe9], ", 5 kg, 9%"]))
+    expect run_command("latin1.txt")
+      == refusal(["the file isn't UTF-8 text: save it again as UTF-8"])
+  })
+}
+
+test "more oil than fruit is divided, with a warning" with scenarios {
+  with_tool(() => {
+    expect run_command("-", input: "tank, 5 g\nAna, 5 g, 9%").stderr == ""
+    result = run_command("-", input: "tank, 6 g\nAna, 5 g, 9%")
+    expect result.exit_code == 0 and result.stderr.contains("warning")
+    expect shares_in(result) == ["Ana 6", "Total 6"]
+  })
+}
+
+test "a missing file or a wrong command line exits with 2" with scenarios {
+  with_tool(() => {
+    expect run_command("x")
+      == CommandResult { exit_code: 2, stderr: "oilshare: \"x\": no such file or folder\n" }
+    expect run_command("").exit_code == 2
+    expect run_command("--help").stdout.contains("tank, 184.35 kg")
+  })
+}
+
+test "a statement that can't be written exits with 3" with scenarios {
+  with_tool(() => {
+    process = start_command("pressing.txt")
+    process.close_output()
+    expect process.wait_for_exit(1m) == 3
+  })
+}
