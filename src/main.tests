@@ -1,4 +1,5 @@
 // These tests run the real main on a simulated machine.
+import random
 import server/scenarios { CommandResult, run_command, start_command, write_file }
 
 fn with_tool(scene: fn()) {
@@ -65,5 +66,76 @@ test "a statement that can't be written exits with 3" with scenarios {
     process = start_command("pressing.txt")
     process.close_output()
     expect process.wait_for_exit(1m) == 3
+  })
+}
+
+// There are few growers, so that they often have several deliveries.
+type Grower = ana | bo | cy | di
+type Hundredths = Int where 0 <= it <= 10_000
+data Line { grower: Grower, in_capitals: Bool, grams: u32, oil: Hundredths }
+
+fn file_lines(tank: u32, lines: [Line]) -> List<Text> {
+  var file: List<Text> = ["tank, {tank} g"]
+  for line in lines {
+    name = if line.in_capitals { line.grower.name.upper_ascii() } else { "{line.grower.name}" }
+    file.push("{name}, {line.grams} g, {line.oil / 100}.{(line.oil % 100).zero_pad(2)}%")
+  }
+
+  file
+}
+
+fn run_on(file: [Text]) -> CommandResult { run_command("-", input: file.join("\n")) }
+
+// Follows the spec's words, a gram at a time, and calls none of the program's code.
+fn model_shares(tank: u32, lines: [Line]) -> List<Text> {
+  growers = Grower.all.filter(grower => lines.any(line => line.grower == grower))
+  claims = growers.map(grower => {
+    lines.filter(line => line.grower == grower).sum(line => i128(line.grams) * line.oil)
+  })
+
+  total = claims.sum()
+  if total == 0 { return [] }
+
+  var grams = claims.map(amount => amount * tank / total)
+  while grams.sum() < tank {
+    var neediest = 0
+    for at in 1..grams.size {
+      shortfall = claims[at] * tank - grams[at] * total
+      if shortfall > claims[neediest] * tank - grams[neediest] * total { neediest = at }
+    }
+
+    grams[neediest] += 1
+  }
+
+  var rows = List<Text>()
+  for at, grower in growers { rows.push("{grower.name} {grams[at]}") }
+  rows.push("total {tank}")
+  rows
+}
+
+fn lower_shares_in(result: CommandResult) -> List<Text> {
+  shares_in(result).map(row => row.lower_ascii())
+}
+
+test "the printed shares match a plain model" (tank: u32, lines: List<Line>) with scenarios {
+  with_tool(() => {
+    expect lower_shares_in(run_on(file_lines(tank, lines))) == model_shares(tank, lines)
+  })
+}
+
+test "a shuffled file gives the same statement" (tank: u32, lines: List<Line>, seed: u64)
+    with scenarios {
+  var shuffled = file_lines(tank, lines), rng = random.new(seed)
+  rng.shuffle(edit shuffled)
+  with_tool(() => { expect run_on(shuffled) == run_on(file_lines(tank, lines)) })
+}
+
+test "a split delivery gives the same shares" (tank: u32, others: List<Line>, whole: Line, cut: u32)
+    with scenarios {
+  piece = Line { ..whole, grams: u32(cut % (Int(whole.grams) + 1)) }
+  rest = Line { ..whole, grams: whole.grams - piece.grams }
+  with_tool(() => {
+    expect shares_in(run_on(file_lines(tank, [piece] + others + [rest])))
+      == shares_in(run_on(file_lines(tank, others + [whole])))
   })
 }
