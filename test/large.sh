@@ -1,0 +1,31 @@
+#!/bin/sh
+# Runs the built program, $PROGRAM, on a very large pressing. It starts in an empty folder.
+set -e
+
+# 200,000 deliveries from 50,021 growers, with nearly the most fruit that's allowed.
+awk 'BEGIN {
+  print "tank, 1600000000007 g"
+  for (i = 1; i <= 200000; i++) {
+    printf "Grower%d, %d g, %d.%04d%%\n", i % 50021, 44000000 + i * 7919 % 999983, 10 + i % 17, i % 9973
+  }
+}' > pressing.txt
+"$PROGRAM" pressing.txt > statement.txt
+
+# Add up the printed shares, without trusting the statement's own total.
+found=$(awk '
+  /Share \(g\)/ { in_shares = 1; next }
+  in_shares && /^Grower/ { growers++; grams += $2 }
+  END { printf "%d growers, %.0f g", growers, grams }
+' statement.txt)
+[ "$found" = "50021 growers, 1600000000007 g" ] || { echo "the shares are wrong: $found"; exit 1; }
+
+# The same lines in another order, through a pipe.
+sort pressing.txt | "$PROGRAM" - | cmp - statement.txt
+
+# One missing test among all those lines stops the division.
+echo "Latecomer, 5 kg" >> pressing.txt
+code=0
+"$PROGRAM" pressing.txt > out 2> err || code=$?
+[ "$code" = 1 ] || { echo "expected exit code 1, but got $code"; exit 1; }
+[ ! -s out ] || { echo "a refused file still got a statement"; exit 1; }
+grep -qF "line 200002: the test result is missing" err
