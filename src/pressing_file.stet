@@ -13,9 +13,15 @@ pub data Pressing { tank: Grams, deliveries: List<Delivery> }
 // Everything that's wrong with a file, so that the operator can mend it in one go.
 pub data Unreadable { problems: List<Text> }
 
-type LayoutMistake = bad_quotes | hash_before_name | extra_tank_cells | extra_delivery_cells
+type LayoutMistake =
+  | no_commas
+  | bad_quotes
+  | hash_before_name
+  | extra_tank_cells
+  | extra_delivery_cells
 
 table explain(mistake: LayoutMistake) -> Str {
+  :no_commas            => "expected cells with commas between them, as in: Maria Rossi, 412.5 kg, 18.2%"
   :bad_quotes           => "a quote is out of place: put quotes around a whole name, or none"
   :hash_before_name     => "a comment needs a space after its #, and a name can't begin with #"
   :extra_tank_cells     => "the tank's line takes one weight, as in: tank, 184.35 kg"
@@ -28,7 +34,7 @@ fn split_cells(line: Str) -> List<Text> {
   written = unicode.trim(line)
   if unicode.words(written).first() == "#" { return [] }
 
-  strict = csv.repair(written, ',', csv.Leniency { trim_around_quotes: true })
+  strict = csv.repair(written, ',', csv.Leniency { quotes: :allow_bare, trim_around_quotes: true })
   var rows = csv.rows(strict, ',') catch _ { fail LayoutMistake.bad_quotes }
   var row = rows.pop() else return []
 
@@ -53,6 +59,7 @@ fn Reader.read_line(edit self, line_number: Int, line: Str) {
   row = split_cells(line)
   name = cells.read_name(row.first() else return)
   if name.key.starts_with("#") { fail LayoutMistake.hash_before_name }
+  if not line.has(',') { fail LayoutMistake.no_commas }
 
   if name.key == "tank" {
     if @tank_line is some(first) {

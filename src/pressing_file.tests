@@ -18,6 +18,16 @@ test "a name in quotes may have a comma" {
   expect parse("tank, 1 g\n \"Rossi, M.\" , 1 kg, 2%").deliveries[0].spelling == "Rossi, M."
 }
 
+test "a name may have quotes inside it" {
+  expect parse("tank, 1 g\nPodere \"Il Poggio\", 1 kg, 2%").deliveries[0].spelling
+    == "Podere \"Il Poggio\""
+}
+
+test "a line without commas is told to use them" {
+  line = each("Ana;5 kg;9%", "Ana\t5 kg\t9%", "Ana 5 kg 9%", "tank")
+  expect problems_in("tank, 1 g\n{line}") == ["line 2: {explain(:no_commas)}"]
+}
+
 test "every bad line is reported, by its number" {
   text = "tank, 1 kg\r\nAna, 5 kg\r\n\r\nBo, 5 kg, 182%\r\nCy, 5 kg, 9%\r\n, 5 kg, 9%\r\nDi,, 9%"
   expect problems_in(text) == [
@@ -30,7 +40,7 @@ test "every bad line is reported, by its number" {
 
 test "there's exactly one tank" {
   expect problems_in("") == ["the tank is missing: add a line such as: tank, 184.35 kg"]
-  expect problems_in("tank") == ["line 1: the weight is missing"]
+  expect problems_in("tank,") == ["line 1: the weight is missing"]
   expect problems_in("tank, 1 g\ntank, 1 g") == ["line 2: the tank was already given on line 1"]
   expect problems_in("tank, 184,35 kg") == ["line 1: {explain(:extra_tank_cells)}"]
 }
