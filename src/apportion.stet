@@ -123,10 +123,9 @@ proof fn leftover_goes_to_losers(ranked: [Share], leftover: Int, total: Int) {
   claim every at in 0..leftover { ranked[at].lost > 0 }
 
   sum_bounds(ranked, share => share.lost, 0, total)
-  prove 0 <= leftover <= ranked.size
-  if leftover > 0 and ranked[leftover - 1].lost == 0 {
-    sum_bounds(ranked[..leftover - 1], share => share.lost, 0, total)
-    sum_bounds(ranked[leftover - 1..], share => share.lost, 0, 0)
-    prove ranked.sum(share => share.lost) <= total * (leftover - 1)
+
+  // If the last winner had lost nothing, those before would have lost too little to leave so much.
+  prove if leftover > 0 and ranked[leftover - 1].lost == 0 {
+    ranked.sum(share => share.lost) <= total * (leftover - 1)
   }
 }

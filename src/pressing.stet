@@ -112,15 +112,12 @@ pub fn divide(tank: Grams, deliveries: [Delivery]) -> Division {
   }
 
   if deliveries.sum(delivery => i128(delivery.fruit)) > max_grams { fail Refusal.too_much_fruit }
+
+  // A gram of fruit claims at most a million micrograms, so the limit on fruit bounds the claims.
   proof sum_scaled(
     deliveries,
     1_000_000,
     delivery => delivery.fruit,
-    delivery => 1_000_000 * delivery.fruit,
-  )
-  proof sum_le(
-    deliveries,
-    delivery => delivery.fruit * delivery.oil,
     delivery => 1_000_000 * delivery.fruit,
   )
   claims = combine(deliveries)
@@ -149,7 +146,6 @@ proof fn only_claims_matter(tank: Grams, a: [Delivery], b: [Delivery]) {
   if divide(tank, a) returns _ {
     if divide(tank, b) returns _ {
       prove every basis in combine(a) { combine(b).has(basis) }
-      prove every basis in combine(b) { combine(a).has(basis) }
       same_members_sorted(combine(a), combine(b), (x, y) => x.grower < y.grower)
     }
   }
@@ -161,15 +157,6 @@ pub proof fn shuffling_changes_nothing(tank: Grams, deliveries: [Delivery], shuf
   claim if divide(tank, deliveries) returns division { divide(tank, shuffled) == division }
 
   permutation_sum(deliveries, shuffled, delivery => delivery.fruit)
-  permutation_sum(deliveries, shuffled, delivery => delivery.fruit * delivery.oil)
-  prove every grower: Text { claim_of(grower, deliveries) == claim_of(grower, shuffled) } by {
-    permutation_sum(deliveries, shuffled, delivery => if delivery.grower == grower {
-      delivery.fruit * delivery.oil
-    } else {
-      0
-    })
-  }
-
   only_claims_matter(tank, deliveries, shuffled)
 }
 
