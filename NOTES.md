@@ -18,3 +18,21 @@
 6. Nothing is guessed. If a test is missing or impossible, or a line can't be read, nobody gets a
    share until it's mended.
 7. The statement shows the figures that my share really came from.
+
+## Other rules
+- A grower whose claims come to nothing, at 0% or 0 kg, is still listed, with 0 g. An empty tank
+  gives everyone 0 g.
+- If nobody claims any oil, the file is refused, even if the tank is empty.
+- If the oil weighs more than all the fruit, it's still divided, with a warning on standard error.
+- Two identical lines are two deliveries.
+- No grower can be called "tank", or have a name that begins with `#` or has a control character.
+  Invisible characters in a name are dropped.
+- Names are in Unicode order, ignoring capitals, so "Plot 10" comes before "Plot 2". An accented
+  letter comes just after its plain one.
+- If a grower's name is spelled in several ways, the statement uses the one that sorts first, which
+  favors capitals.
+- A figure with too many decimals is refused and never rounded. So is a weight in `g` with any
+  decimals, since "184.000 g" may mean 184000 g.
+- Only the first mistake on each line is reported.
+- Empty cells at the end of a line are ignored, since spreadsheets add them.
+- The statement's "About" column is the only rounded decimal in it, and decides nothing.
