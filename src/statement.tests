@@ -63,7 +63,214 @@ test "a tie is mentioned only if it decided a gram" {
   expect statement_for("tank, 5 g\n{growers}").contains("nothing is left over")
 }
 
+test "a tie is looked for on either side of the last gram" {
+  // The fractions are 0.8, 0.6 and 0.6, so only one of the tied growers gets a gram.
+  expect statement_for("tank, 2 g\nA, 3 kg, 10%\nB, 3 kg, 10%\nC, 4 kg, 10%").contains("""
+    3. That leaves 2 g. The largest fractions lost get one gram apiece.
+       There was an exact tie for the last gram, settled in order of name.
+
+    Grower  Fraction lost  About  Leftover (g)
+    C                 4/5  0.800             1
+    A                 3/5  0.600             1
+    B                 3/5  0.600             0
+
+    Total                                    2
+    """)
+
+  // They're 0.8, 0.8 and 0.4, so both do.
+  expect statement_for("tank, 2 g\nA, 2 kg, 10%\nB, 2 kg, 10%\nC, 1 kg, 10%")
+    .contains("3. That leaves 2 g. The largest fractions lost get one gram apiece.\n\n")
+}
+
 test "the smallest claim is shown in full" {
   expect statement_for("tank, 1 g\nA, 1 g, 0.0001%")
     .contains("A            0.001   0.0001   0.000001")
+}
+
+// The rest of this file reads a statement as a grower with a calculator would. It works out each
+// figure afresh from the deliveries, and shares no arithmetic or formatting with the program.
+
+// The parts of a statement that haven't been read yet, which have blank lines between them.
+type Paper { paragraphs: List<Text> }
+
+fn Paper.next(edit self) -> Text { @paragraphs.remove(0) }
+
+// Returns the cells of each row, leaving out the empty ones.
+fn Paper.next_rows(edit self) -> Rows {
+  @next().lines().map(line => {
+    line.split_text("  ").filter(cell => not cell.is_blank()).map(cell => "{cell.trim()}")
+  })
+}
+
+// Reads a printed decimal as a count of its `places`th place, so 1.5 at 3 places is 1500.
+fn units(cell: Str, places: Size) -> Int {
+  (whole, fraction) = cell.cut('.')
+  expect (fraction else "").size <= places
+  "{whole}{(fraction else "").pad_end(places, '0')}".to_int() else panic("it's not a number")
+}
+
+data Figures { name: Text, claimed: Int, rounded_down: Int, lost: Int }
+
+fn figures_for(tank: Int, deliveries: [Delivery], total: Int) -> List<Figures> {
+  Set.of(deliveries.map(line => line.grower)).keys().sorted().map(grower => {
+    own = deliveries.filter(line => line.grower == grower)
+    claimed = own.sum(line => line.fruit * line.oil)
+    Figures {
+      name: own.map(line => line.spelling).sorted()[0],
+      claimed,
+      rounded_down: Int(i128(tank) * claimed / total),
+      lost: Int(i128(tank) * claimed % total),
+    }
+  })
+}
+
+fn Paper.check_deliveries(edit self, deliveries: [Delivery], total: Int) {
+  expect @next() == "1. Each delivery claims its weight times its tested oil content."
+  rows = @next_rows()
+  expect rows[0] == ["Grower", "Fruit (kg)", "Oil (%)", "Claim (g)"]
+  expect rows[1..].map(row => (row[0].lower_ascii(), units(row[1], 3), units(row[2], 4)))
+    == deliveries.map(line => (line.grower, Int(line.fruit), Int(line.oil))).sorted()
+  for row in rows[1..] {
+    expect units(row[3], 6) == units(row[1], 3) * units(row[2], 4)
+  }
+
+  [["Total", fruit, claimed]] = @next_rows() else panic("step 1 has no total")
+  expect units(fruit, 3) == deliveries.sum(line => Int(line.fruit))
+  expect units(claimed, 6) == total
+}
+
+// Returns each grower's fraction as it's printed, since step 3 has to repeat it.
+fn Paper.check_exact_shares(edit self, tank: Int, growers: [Figures], total: Int) -> List<Text> {
+  heading = @next()
+  rows = @next_rows()
+  expect rows[0] == ["Grower", "Claims (g)", "Rounded down (g)", "Fraction lost"]
+  expect rows.size == growers.size + 1
+
+  var denominators = Set<Int>()
+  for at, grower in growers {
+    [name, claimed, rounded_down, fraction] = rows[at + 1] else panic("a cell is missing")
+    expect name == grower.name and units(claimed, 6) == grower.claimed
+    expect rounded_down == "{grower.rounded_down}"
+    if grower.lost == 0 {
+      expect fraction == "0"
+    } else {
+      (above, some(below)) = fraction.cut('/') else panic("it's not a fraction")
+      expect i128(units(above, 0)) * total == i128(grower.lost) * units(below, 0)
+      denominators.add(units(below, 0))
+    }
+  }
+
+  expect denominators.size <= 1 and not denominators.has(0)
+  [["Total", claimed, rounded_down]] = @next_rows() else panic("step 2 has no total")
+  expect units(claimed, 6) == total
+  expect rounded_down == "{growers.sum(grower => grower.rounded_down)}"
+  expect heading == "2. A grower's exact share is {tank} g x their claims / {claimed}."
+  rows[1..].map(row => row[3])
+}
+
+// How many growers are ahead of this one in the queue for leftover grams.
+fn place_of(at: Int, growers: [Figures]) -> Int {
+  growers[..at].count(other => other.lost >= growers[at].lost)
+    + growers[at..].count(other => other.lost > growers[at].lost)
+}
+
+fn Paper.check_leftovers(edit self, left: Int, growers: [Figures], fractions: [Text], total: Int) {
+  if left == 0 {
+    expect @next() == "3. Every share came out whole, so nothing is left over."
+    return
+  }
+
+  heading = @next().lines().map(line => "{line}")
+  rows = @next_rows()
+  expect rows[0] == ["Grower", "Fraction lost", "About", "Leftover (g)"]
+  expect rows.size == growers.size + 1
+
+  var lost_by_winners = Set<Int>(), lost_by_others = Set<Int>()
+  for at, grower in growers {
+    place = place_of(at, growers)
+    [name, fraction, about, grams] = rows[place + 1] else panic("a cell is missing")
+    expect name == grower.name and fraction == fractions[at]
+    expect units(about, 3) == (i128(grower.lost) * 2000 + total) / (i128(total) * 2)
+    expect grams == if place < left { "1" } else { "0" }
+    if place < left { lost_by_winners.add(grower.lost) } else { lost_by_others.add(grower.lost) }
+  }
+
+  expect @next_rows() == [["Total", "{left}"]]
+  expect heading[0] == "3. That leaves {left} g. The largest fractions lost get one gram apiece."
+  if lost_by_winners.has_any(lost_by_others) {
+    expect heading[1..]
+      == ["   There was an exact tie for the last gram, settled in order of name."]
+  } else {
+    expect heading.size == 1
+  }
+}
+
+fn Paper.check_final_shares(edit self, tank: Int, left: Int, growers: [Figures]) {
+  var expected: Rows = [["Grower", "Share (g)"]]
+  for at, grower in growers {
+    expected.push([grower.name, "{grower.rounded_down + Int(place_of(at, growers) < left)}"])
+  }
+
+  expect @next() == "4. Each grower takes home:"
+  expect @next_rows() == expected
+  expect @next_rows() == [["Total", "{tank}"]]
+}
+
+fn check_every_figure(tank: Grams, deliveries: [Delivery]) {
+  total = deliveries.sum(line => line.fruit * line.oil)
+  if total == 0 { return }  // Such a pressing is refused, and has no statement.
+  growers = figures_for(tank, deliveries, total)
+  left = tank - growers.sum(grower => grower.rounded_down)
+
+  printed = write(tank, deliveries, pressing.divide(tank, deliveries))
+  var paper = Paper { paragraphs: printed.split_text("\n\n").map(part => "{part}") }
+  expect paper.next() == "Oil in the tank: {tank} g"
+  paper.check_deliveries(deliveries, total)
+  fractions = paper.check_exact_shares(tank, growers, total)
+  paper.check_leftovers(left, growers, fractions, total)
+  paper.check_final_shares(tank, left, growers)
+  expect paper.paragraphs.is_empty()
+}
+
+// Small numbers often tie, and these put a tie before, at and after the last gram.
+test "every figure is right in every small pressing" {
+  for tank in 0..=7 {
+    for digits in 0..256 {
+      check_every_figure(tank, List.filled_by(4, at => {
+        Delivery {
+          grower: "g{at}",
+          spelling: "G{at}",
+          fruit: (digits >> (2 * at)) & 3,
+          oil: 180_000,
+        }
+      }))
+    }
+  }
+}
+
+type Member = Int where 0 <= it < 12
+type Zeros = Int where 0 <= it <= 4
+data Load { member: Member, in_capitals: Bool, fruit: u32, oil: pressing.PartsPerMillion }
+
+// A column drops the zeros that all of its figures end in, so round figures are drawn too.
+test "every figure is right in any pressing" (
+  tank: Grams,
+  loads: List<Load>,
+  fruit_zeros: Zeros,
+  oil_zeros: Zeros,
+) {
+  check_every_figure(tank, loads.map(load => Delivery {
+    grower: "plot {load.member}",
+    spelling: if load.in_capitals { "PLOT {load.member}" } else { "Plot {load.member}" },
+    fruit: Int(load.fruit) - Int(load.fruit) % 10.pow(fruit_zeros),
+    oil: load.oil - load.oil % 10.pow(oil_zeros),
+  }))
+}
+
+test "every figure is right in the largest pressing" {
+  check_every_figure(each(pressing.max_grams, pressing.max_grams - 1, 1), [
+    Delivery { grower: "a", spelling: "A", fruit: 4_499_999_999_999, oil: 1_000_000 },
+    Delivery { grower: "b", spelling: "B", fruit: 4_500_000_000_000, oil: 999_999 },
+    Delivery { grower: "total", spelling: "Total", fruit: 1, oil: 1 },
+  ])
 }
