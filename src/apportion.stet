@@ -46,6 +46,16 @@ pub spec fn are_within_a_gram(shares: [Share], tank: Int, total: Int) -> Bool {
   }
 }
 
+// The largest fractions come first, and so do those who get a leftover gram.
+pub spec fn are_ranked(shares: [Share]) -> Bool {
+  every later in 0..shares.size {
+    every earlier in 0..later {
+      shares[earlier].lost >= shares[later].lost
+        and (shares[earlier].gets_leftover or not shares[later].gets_leftover)
+    }
+  }
+}
+
 // Returns a share for each claim, in the order in which leftover grams are handed out.
 pub fn apportion(tank: Amount, claims: [Claim], total: Int) -> List<Share> {
   proved require total == total_of(claims), total > 0
@@ -54,6 +64,7 @@ pub fn apportion(tank: Amount, claims: [Claim], total: Int) -> List<Share> {
   claim are_rounded_down(result, tank, total)
   claim largest_losses_win(result)
   claim are_within_a_gram(result, tank, total)
+  claim are_ranked(result)
 
   var shares = round_down(tank, claims, total)
   spec unranked = shares
@@ -108,6 +119,26 @@ fn hand_out(ranked: [Share], leftover: Int) -> List<Share> {
   }
 
   shares
+}
+
+// The grams that were still in the tank once everyone had their share rounded down.
+pub fn leftover_grams(shares: [Share]) -> Int {
+  claim result == shares.sum(share => share.grams()) - shares.sum(share => share.rounded_down)
+
+  shares.count(share => share.gets_leftover)
+}
+
+// True if one grower got a leftover gram, and another who lost exactly as much didn't.
+pub fn tie_decided_a_gram(ranked: [Share]) -> Bool {
+  proved require are_ranked(ranked)
+  claim result == any winner in ranked {
+    any other in ranked {
+      winner.gets_leftover and not other.gets_leftover and winner.lost == other.lost
+    }
+  }
+
+  first_without = ranked.find_where(share => not share.gets_leftover) else return false
+  first_without > 0 and ranked[first_without - 1].lost == ranked[first_without].lost
 }
 
 // The leftover grams are the lost fractions added up. Each fraction is under a gram, so the grams

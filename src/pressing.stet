@@ -19,7 +19,9 @@ pub type Refusal = too_much_fruit | no_oil_found
 
 // `total` and each share's claim are in micrograms. The shares are in the order in which leftover
 // grams were handed out.
-pub data Division { total: Int, shares: List<Share> }
+pub type Division { pub readonly total: Int, pub readonly shares: List<Share> }
+  claim @total > 0
+  claim apportion.are_ranked(@shares)
 
 // What one grower's deliveries claim, in the spec's words.
 pub spec fn claim_of(grower: Text, deliveries: [Delivery]) -> Int {

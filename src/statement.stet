@@ -8,20 +8,26 @@ import ./pressing { Delivery, Division, Grams }
 type Statement {
   tank: Grams,
   deliveries: List<Delivery>,
-  total_claim: Int,
-  ranked: List<Share>,
+  division: Division,
   by_name: List<Share>,
   spellings: Map<Text, Text>,
   claim_format: ColumnFormat,
-  common_factor: Int,  // This divides `total_claim` and every share's `lost`.
+  common_factor: Int,
+}
+  claim is_permutation(@by_name, @division.shares)
+  claim is_common_factor(@common_factor, @division)
+
+spec fn is_common_factor(factor: Int, division: Division) -> Bool {
+  factor > 0
+    and division.total % factor == 0
+    and every share in division.shares { share.lost % factor == 0 }
 }
 
 pub fn write(tank: Grams, deliveries: [Delivery], division: Division) -> Text {
   statement = Statement {
     tank,
     deliveries: deliveries.sorted_by(each => (each.grower[..], each.fruit, each.oil)),
-    total_claim: division.total,
-    ranked: division.shares,
+    division,
     by_name: division.shares.sorted_by(share => share.basis.grower[..]),
     spellings: choose_spellings(deliveries),
     claim_format: ColumnFormat.fitting(deliveries.map(delivery => delivery.claimed()), 6),
@@ -49,8 +55,16 @@ fn choose_spellings(deliveries: [Delivery]) -> Map<Text, Text> {
 }
 
 fn common_factor(division: Division) -> Int {
+  claim is_common_factor(result, division)
+
   var factor = division.total
-  for share in division.shares { factor = factor.gcd(share.lost) }
+  for at, share in division.shares {
+    invariant factor > 0 and division.total % factor == 0
+    invariant every done in division.shares[..at] { done.lost % factor == 0 }
+
+    factor = factor.gcd(share.lost)
+  }
+
   factor
 }
 
@@ -60,8 +74,21 @@ fn Statement.name_of(self, grower: Str) -> Text {
 
 // All fractions keep one denominator, so that a reader can compare them.
 fn Statement.fraction_lost(self, share: Share) -> Text {
+  proved require @division.shares.has(share)
+
+  // What's printed is exactly the fraction that was lost.
+  claim if share.lost == 0 {
+    result == "0"
+  } else {
+    any above: Int {
+      any below: Int {
+        result == "{above}/{below}" and below > 0 and above * @division.total == share.lost * below
+      }
+    }
+  }
+
   if share.lost == 0 { return "0" }
-  "{share.lost / @common_factor}/{@total_claim / @common_factor}"
+  "{share.lost / @common_factor}/{@division.total / @common_factor}"
 }
 
 fn Statement.claims(self) -> Text {
@@ -82,7 +109,7 @@ fn Statement.claims(self) -> Text {
     "Total",
     all_fruit,
     "",
-    @claim_format.show(@total_claim),
+    @claim_format.show(@division.total),
   ])
 }
 
@@ -97,7 +124,7 @@ fn Statement.exact_shares(self) -> Text {
     ])
   }
 
-  total = @claim_format.show(@total_claim)
+  total = @claim_format.show(@division.total)
   section("2. A grower's exact share is {@tank} g x their claims / {total}.", rows, total: [
     "Total",
     total,
@@ -106,14 +133,15 @@ fn Statement.exact_shares(self) -> Text {
 }
 
 fn Statement.leftovers(self) -> Text {
-  leftover = @ranked.count(share => share.gets_leftover)
+  leftover = apportion.leftover_grams(@division.shares)
   if leftover == 0 {
     return "3. Every share came out whole, so nothing is left over.\n"
   }
 
   var rows: Rows = [["Grower", "Fraction lost", "About", "Leftover (g)"]]
-  for share in @ranked {
-    thousandths = share.lost.mul_div(1000, @total_claim, :half_up) else panic("it's at most 1000")
+  for share in @division.shares {
+    thousandths =
+      share.lost.mul_div(1000, @division.total, :half_up) else panic("it's at most 1000")
     rows.push([
       @name_of(share.basis.grower),
       @fraction_lost(share),
@@ -123,7 +151,7 @@ fn Statement.leftovers(self) -> Text {
   }
 
   var heading = "3. That leaves {leftover} g. The largest fractions lost get one gram apiece."
-  if @ranked[leftover - 1].lost == @ranked[leftover].lost {
+  if apportion.tie_decided_a_gram(@division.shares) {
     heading.add("\n   There was an exact tie for the last gram, settled in order of name.")
   }
 
