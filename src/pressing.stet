@@ -76,6 +76,8 @@ fn combine(deliveries: [Delivery]) -> List<Claim> {
 }
 
 pub fn divide(tank: Grams, deliveries: [Delivery]) -> Division {
+  claim never panics
+  claim terminates
   claim fails
     == (deliveries.sum(delivery => delivery.fruit) > 9_000_000_000_000
       or all_claims(deliveries) == 0)
