@@ -1,6 +1,7 @@
 // These tests run the real main on a simulated machine.
 import random
 import server/scenarios { CommandResult, run_command, start_command, write_file }
+import ./drawn_files { Content, File, Grower, Load, Style }
 
 fn with_tool(scene: fn()) {
   text = "tank, 900 g\nAna, 5 kg, 10%\nBo, 5 kg, 20%\n"
@@ -69,28 +70,13 @@ test "a statement that can't be written exits with 3" with scenarios {
   })
 }
 
-// There are few growers, so that they often have several deliveries.
-type Grower = ana | bo | cy | di
-type Hundredths = Int where 0 <= it <= 10_000
-data Line { grower: Grower, in_capitals: Bool, grams: u32, oil: Hundredths }
-
-fn file_lines(tank: u32, lines: [Line]) -> List<Text> {
-  var file: List<Text> = ["tank, {tank} g"]
-  for line in lines {
-    name = if line.in_capitals { line.grower.name.upper_ascii() } else { "{line.grower.name}" }
-    file.push("{name}, {line.grams} g, {line.oil / 100}.{(line.oil % 100).zero_pad(2)}%")
-  }
-
-  file
-}
-
-fn run_on(file: [Text]) -> CommandResult { run_command("-", input: file.join("\n")) }
+fn run_on(text: Text) -> CommandResult { run_command("-", input: text) }
 
 // Follows the spec's words, a gram at a time, and calls none of the program's code.
-fn model_shares(tank: u32, lines: [Line]) -> List<Text> {
-  growers = Grower.all.filter(grower => lines.any(line => line.grower == grower))
+fn model_shares(tank: Int, loads: [Load]) -> List<Text> {
+  growers = Grower.all.filter(grower => loads.any(load => load.grower == grower))
   claims = growers.map(grower => {
-    lines.filter(line => line.grower == grower).sum(line => i128(line.grams) * line.oil)
+    loads.filter(load => load.grower == grower).sum(load => i128(load.grams) * load.oil)
   })
 
   total = claims.sum()
@@ -108,34 +94,39 @@ fn model_shares(tank: u32, lines: [Line]) -> List<Text> {
   }
 
   var rows = List<Text>()
-  for at, grower in growers { rows.push("{grower.name} {grams[at]}") }
-  rows.push("total {tank}")
+  for at, grower in growers {
+    spellings = loads.filter(load => load.grower == grower).map(load => load.spelling())
+    rows.push("{spellings.sorted()[0]} {grams[at]}")
+  }
+
+  rows.push("Total {tank}")
   rows
 }
 
-fn lower_shares_in(result: CommandResult) -> List<Text> {
-  shares_in(result).map(row => row.lower_ascii())
-}
-
-test "the printed shares match a plain model" (tank: u32, lines: List<Line>) with scenarios {
+test "the printed shares match a plain model" (file: File) with scenarios {
   with_tool(() => {
-    expect lower_shares_in(run_on(file_lines(tank, lines))) == model_shares(tank, lines)
+    expect shares_in(run_on(file.text())) == model_shares(file.tank, file.loads())
   })
 }
 
-test "a shuffled file gives the same statement" (tank: u32, lines: List<Line>, seed: u64)
-    with scenarios {
-  var shuffled = file_lines(tank, lines), rng = random.new(seed)
+test "a shuffled file gives the same statement" (file: File, seed: u64) with scenarios {
+  var shuffled = file.lines(), rng = random.new(seed)
   rng.shuffle(edit shuffled)
-  with_tool(() => { expect run_on(shuffled) == run_on(file_lines(tank, lines)) })
+  with_tool(() => { expect run_on(file.joined(shuffled)) == run_on(file.text()) })
 }
 
-test "a split delivery gives the same shares" (tank: u32, others: List<Line>, whole: Line, cut: u32)
+test "a split delivery gives the same shares" (file: File, whole: Load, cut: u32, style: Style)
     with scenarios {
-  piece = Line { ..whole, grams: u32(cut % (Int(whole.grams) + 1)) }
-  rest = Line { ..whole, grams: whole.grams - piece.grams }
+  piece = Load { ..whole, grams: u32(cut % (Int(whole.grams) + 1)) }
+  rest = Load {
+    ..whole,
+    grams: whole.grams - piece.grams,
+    style: Style { ..style, in_capitals: whole.style.in_capitals },
+  }
+
+  split = File { ..file, contents: [Content.load(piece)] + file.contents + [Content.load(rest)] }
+  unsplit = File { ..file, contents: file.contents + [Content.load(whole)] }
   with_tool(() => {
-    expect shares_in(run_on(file_lines(tank, [piece] + others + [rest])))
-      == shares_in(run_on(file_lines(tank, others + [whole])))
+    expect shares_in(run_on(split.text())) == shares_in(run_on(unsplit.text()))
   })
 }

@@ -1,3 +1,5 @@
+import ./drawn_files { File }
+
 fn problems_in(text: Str) -> List<Text> {
   _ = parse(text) catch e { return e.problems }
   []
@@ -65,4 +67,15 @@ test "a damaged file is read or refused, and never panics" (position: u8, new_ch
   at = Int(position) % chars.size
   if new_char is some(c) { chars[at] = c } else { chars.truncate(at) }
   _ = problems_in(chars.map(c => "{c}").join(""))
+}
+
+test "every delivery is read as it was meant, however the file is written" (file: File) {
+  deliveries = file.loads().map(load => Delivery {
+    grower: load.grower.key,
+    spelling: load.spelling(),
+    fruit: Int(load.grams),
+    oil: load.oil,
+  })
+
+  expect parse(file.text()) == Pressing { tank: file.tank, deliveries }
 }

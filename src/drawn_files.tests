@@ -1,0 +1,152 @@
+// Pressing files for generated tests, written in the many ways that an operator or a spreadsheet
+// might write them. Each knows what it means, and none of this calls the program's code.
+
+// These are in order of name. There are few, so that they often have several deliveries, and some
+// are easy to mistake for each other or for another kind of line.
+pub table Grower | usual: Str           | capitals: Str        | key: Str {
+  alvaro         | "Alvaro Diaz"        | "ALVARO DIAZ"        | "alvaro diaz"
+  accented       | "Álvaro Díaz"        | "ÁLVARO DÍAZ"        | "a\u{301}lvaro di\u{301}az"
+  de_luca        | "De Luca"            | "DE LUCA"            | "de luca"
+  deluca         | "DeLuca"             | "DELUCA"             | "deluca"
+  plot_10        | "Plot # 10"          | "PLOT # 10"          | "plot # 10"
+  plot_2         | "Plot # 2"           | "PLOT # 2"           | "plot # 2"
+  poggio         | `Podere "Il Poggio"` | `PODERE "IL POGGIO"` | `podere "il poggio"`
+  rossi          | "Rossi, M."          | "ROSSI, M."          | "rossi, m."
+  tank_farm      | "Tank Farm"          | "TANK FARM"          | "tank farm"
+  total          | "Total"              | "TOTAL"              | "total"
+  nikos          | "Νικος"              | "ΝΙΚΟΣ"              | "νικοσ"
+}
+
+pub type Typing = plain | extra_spaces | no_break_spaces | invisible_marks | separate_accents
+pub type Unit = g | kg | upper_kg
+
+pub table Gap | text: Str {
+  closed      | ""
+  space       | " "
+  wide        | " \t "
+}
+
+// How a line is written, which has no bearing on what it means.
+pub data Style {
+  in_capitals: Bool,
+  typing: Typing,
+  unit: Unit,
+  drops_zeros: Bool,
+  quotes_every_cell: Bool,
+  around_cells: Gap,
+  before_units: Gap,
+  has_empty_cells: Bool,
+}
+
+pub type PartsPerMillion = Int where 0 <= it <= 1_000_000
+pub type TankGrams = Int where 0 <= it <= 9_000_000_000_000
+pub data Load { grower: Grower, grams: u32, oil: PartsPerMillion, style: Style }
+
+pub table Filler | text: Str {
+  empty          | ""
+  spaces         | " \t\u{a0}"
+  empty_cells    | ", ,,"
+  bare_hash      | "#"
+  remark         | "  # Luca's \"late, so ring him"
+  old_delivery   | "# De Luca, 5 kg, 9%"
+  old_tank       | "#\ttank, 5 kg"
+}
+
+pub type Content = load(Load) | filler(Filler)
+
+pub table Ending | text: Str {
+  lf             | "\n"
+  cr_lf          | "\r\n"
+  cr             | "\r"
+}
+
+// A file with nothing wrong in it. The lines take their endings from `endings` in turn.
+pub data File {
+  tank: TankGrams,
+  tank_style: Style,
+  tank_position: u8,
+  contents: List<Content>,
+  endings: [Ending; 3],
+  has_byte_order_mark: Bool,
+  ends_last_line: Bool,
+}
+
+pub fn Load.spelling(self) -> Text {
+  if @style.in_capitals { @grower.capitals } else { @grower.usual }
+}
+
+fn Style.name(self, name: Str) -> Text {
+  match @typing {
+    :plain => name
+    :extra_spaces => name.replace(" ", " \t ")
+    :no_break_spaces => name.replace(" ", "\u{a0}")
+    :invisible_marks => "\u{200e}{name.replace(" ", "\u{200b} ")}\u{ad}"
+    :separate_accents => name.replace("Á", "A\u{301}").replace("í", "i\u{301}")
+  }
+}
+
+fn Style.number(self, whole: Int, decimals: Str) -> Text {
+  var shown = "{decimals}"
+  while @drops_zeros and shown.ends_with("0") { _ = shown.pop() }
+  if shown.is_empty() { "{whole}" } else { "{whole}.{shown}" }
+}
+
+fn Style.weight(self, grams: Int) -> Text {
+  kilograms = @number(grams / 1000, (grams % 1000).zero_pad(3))
+  match @unit {
+    :g => "{grams}{@before_units.text}g"
+    :kg => "{kilograms}{@before_units.text}kg"
+    :upper_kg => "{kilograms}{@before_units.text}KG"
+  }
+}
+
+fn Style.percentage(self, oil: Int) -> Text {
+  "{@number(oil / 10_000, (oil % 10_000).zero_pad(4))}{@before_units.text}%"
+}
+
+pub fn Style.line(self, cells: [Text]) -> Text {
+  written = cells.map(cell => if @quotes_every_cell or cell.has(',') {
+    "{@around_cells.text}\"{cell.replace(`"`, `""`)}\"{@around_cells.text}"
+  } else {
+    "{@around_cells.text}{cell}{@around_cells.text}"
+  })
+
+  written.join(",") + if @has_empty_cells { ",, " } else { "" }
+}
+
+pub fn Load.cells(self) -> List<Text> {
+  [@style.name(@spelling()), @style.weight(@grams), @style.percentage(@oil)]
+}
+
+pub fn File.loads(self) -> List<Load> {
+  @contents.filter_map(content => if content is :load(load) { some(load) } else { none })
+}
+
+pub fn File.lines(self) -> List<Text> {
+  var lines = @contents.map(content => match content {
+    :load(load) => load.style.line(load.cells())
+    :filler(filler) => "{filler.text}"
+  })
+
+  word = @tank_style.name(if @tank_style.in_capitals { "TANK" } else { "tank" })
+  tank_line = @tank_style.line([word, @tank_style.weight(@tank)])
+  lines.insert(Int(@tank_position) % (lines.size + 1), tank_line)
+  lines
+}
+
+// Joins `lines`, which may have been shuffled or spoiled, as this file joins its own.
+pub fn File.joined(self, lines: [Text]) -> Text {
+  var text = if @has_byte_order_mark { "\u{feff}" } else { "" }
+  for at, line in lines {
+    text.add(line)
+    if at == lines.size - 1 and not @ends_last_line { break }
+
+    // An LF just after a CR would be part of that line's ending, and not end a line of its own.
+    ending = @endings[at % 3]
+    text.add(if ending is :lf and text.ends_with("\r") { "\r\n" } else { ending.text })
+  }
+
+  text
+}
+
+pub fn File.text(self) -> Text { @joined(@lines()) }
