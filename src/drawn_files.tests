@@ -150,3 +150,48 @@ pub fn File.joined(self, lines: [Text]) -> Text {
 }
 
 pub fn File.text(self) -> Text { @joined(@lines()) }
+
+pub type Cell = name | weight | percentage
+
+// A way to spoil a delivery by rewriting one cell, and how the report of it begins.
+pub table Slip    | cell: Cell  | written: Str    | report: Str {
+  no_name         | :name       | "\u{200b}"      | "the grower's name is missing"
+  control_in_name | :name       | "Ana\u{7}"      | "the grower's name has a control character"
+  hash_in_name    | :name       | "#12"           | "a comment needs a space after its #"
+  no_weight       | :weight     | ""              | "the weight is missing"
+  no_unit         | :weight     | "412"           | `can't read the weight "412"`
+  part_of_a_gram  | :weight     | "1.2345 kg"     | `can't read the weight "1.2345 kg"`
+  point_in_grams  | :weight     | "184.000 g"     | `can't read the weight "184.000 g"`
+  comma_in_weight | :weight     | "1,250 kg"      | `can't read the weight "1,250 kg"`
+  negative_weight | :weight     | "-5 kg"         | `the weight "-5 kg" is impossible`
+  huge_weight     | :weight     | "9000000001 kg" | `the weight "9000000001 kg" is impossible`
+  no_test         | :percentage | ""              | "the test result is missing"
+  no_percent_sign | :percentage | "0.18"          | `can't read the test result "0.18"`
+  five_decimals   | :percentage | "18.12345%"     | `can't read the test result "18.12345%"`
+  negative_test   | :percentage | "-0.0001%"      | `the test result "-0.0001%" is impossible`
+  over_100        | :percentage | "100.0001%"     | `the test result "100.0001%" is impossible`
+}
+
+pub type Fault = slip(Slip) | extra_cell | open_quote | semicolons
+pub data BadLine { load: Load, fault: Fault, position: u8 }
+
+pub fn BadLine.text(self) -> Text {
+  var cells = @load.cells()
+  match @fault {
+    :slip(slip) => cells[Int(slip.cell)] = slip.written
+    :extra_cell => cells.push("9%")
+    :open_quote => return "\"Ana, {cells[1]}, {cells[2]}"
+    :semicolons => return "Ana;{cells[1]};{cells[2]}"
+  }
+
+  @load.style.line(cells)
+}
+
+pub fn BadLine.report(self) -> Text {
+  match @fault {
+    :slip(slip) => slip.report
+    :extra_cell => "too many commas"
+    :open_quote => "a quote is out of place"
+    :semicolons => "expected cells with commas between them"
+  }
+}

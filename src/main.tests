@@ -1,7 +1,7 @@
 // These tests run the real main on a simulated machine.
 import random
 import server/scenarios { CommandResult, run_command, start_command, write_file }
-import ./drawn_files { Content, File, Grower, Load, Style }
+import ./drawn_files { BadLine, Content, File, Grower, Load, Style }
 
 fn with_tool(scene: fn()) {
   text = "tank, 900 g\nAna, 5 kg, 10%\nBo, 5 kg, 20%\n"
@@ -128,5 +128,31 @@ test "a split delivery gives the same shares" (file: File, whole: Load, cut: u32
   unsplit = File { ..file, contents: file.contents + [Content.load(whole)] }
   with_tool(() => {
     expect shares_in(run_on(split.text())) == shares_in(run_on(unsplit.text()))
+  })
+}
+
+test "each bad line in a file is reported, and nobody gets a share" (
+  file: File,
+  first: BadLine,
+  others: List<BadLine>,
+) with scenarios {
+  var lines = file.lines(), reports: List<Text> = List.filled(lines.size, "")
+  for bad in [first] + others {
+    at = Int(bad.position) % (lines.size + 1)
+    lines.insert(at, bad.text())
+    reports.insert(at, bad.report())
+  }
+
+  var expected = List<Text>()
+  for at, report in reports {
+    if not report.is_empty() { expected.push("oilshare: line {at + 1}: {report}") }
+  }
+
+  expected.push("oilshare: nothing was divided")
+  with_tool(() => {
+    result = run_on(file.joined(lines))
+    expect result.exit_code == 1 and result.stdout == ""
+    expect result.stderr.lines().size == expected.size
+    for at, line in result.stderr.lines() { expect line.starts_with(expected[at]) }
   })
 }
