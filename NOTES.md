@@ -33,6 +33,8 @@
   favors capitals.
 - A figure with too many decimals is refused and never rounded. So is a weight in `g` with any
   decimals, since "184.000 g" may mean 184000 g.
+- A line ends with LF, CR LF or CR. A comment is refused if it has any other line break inside it
+  (a vertical tab, a form feed, U+0085, U+2028 or U+2029), since that could hide a delivery.
 - Only the first mistake on each line is reported.
 - Empty cells at the end of a line are ignored, since spreadsheets add them.
 - The statement's "About" column is the only rounded decimal in it, and decides nothing.

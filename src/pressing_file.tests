@@ -58,6 +58,15 @@ test "member #12 isn't dropped as a comment" {
   expect problems_in("tank, 1 g\n#12, 5 kg, 9%") == ["line 2: {explain(:hash_before_name)}"]
 }
 
+test "a comment doesn't swallow a delivery that an editor shows on the next line" {
+  line_break = each("\u{b}", "\u{c}", "\u{85}", "\u{2028}", "\u{2029}")
+  expect problems_in("tank, 1 g\n# Monday{line_break}Ana, 5 kg, 9%")
+    == ["line 2: {explain(:break_in_comment)}"]
+
+  // At either end of the comment, it hides nothing.
+  expect problems_in("tank, 1 g\n{line_break}# Monday{line_break}") == []
+}
+
 test "an open quote doesn't swallow the next line" {
   expect problems_in("\"Ana, 5 kg, 9%\ntank, 1 g") == ["line 1: {explain(:bad_quotes)}"]
 }
