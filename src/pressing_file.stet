@@ -54,59 +54,131 @@ fn split_cells(line: Str) -> List<Text> {
   row
 }
 
-type Reader {
-  tank_line: Int? = none,
-  tank: Grams? = none,
-  deliveries: List<Delivery> = [],
-  problems: List<Text> = [],
-}
+// What a line says, taken by itself. The bad ones hold what's wrong with them.
+type Line = comment_or_blank | delivery(Delivery) | tank(Grams) | bad_tank(Text) | bad(Text)
 
-fn Reader.add_problem(edit self, line_number: Int, message: Str) {
-  @problems.push("line {line_number}: {message}")
-}
+fn Line.is_about_tank(self) -> Bool { self is :tank(_) | :bad_tank(_) }
 
 // A cell that's left off the end of a row is read as an empty one, and so is reported as missing.
-fn Reader.read_line(edit self, line_number: Int, line: Str) {
+fn read_cells(line: Str) -> Line {
   row = split_cells(line)
-  name = cells.read_name(row.first() else return)
+  name = cells.read_name(row.first() else return :comment_or_blank)
   if name.key.starts_with("#") { fail LayoutMistake.hash_before_name }
   if not line.has(',') { fail LayoutMistake.no_commas }
 
   if name.key == "tank" {
-    if @tank_line is some(first) {
-      @add_problem(line_number, "the tank was already given on line {first}")
-      return
-    }
+    if row.size > 2 { return :bad_tank(explain(:extra_tank_cells)) }
+    return :tank(cells.read_weight(row.get(1) else "") catch e { return :bad_tank(e.message()) })
+  }
 
-    @tank_line = line_number
-    if row.size > 2 { fail LayoutMistake.extra_tank_cells }
-    @tank = cells.read_weight(row.get(1) else "")
-  } else {
-    if row.size > 3 { fail LayoutMistake.extra_delivery_cells }
-    fruit = cells.read_weight(row.get(1) else "")
-    oil = cells.read_test(row.get(2) else "")
-    @deliveries.push(Delivery { grower: name.key, spelling: name.spelling, fruit, oil })
+  if row.size > 3 { fail LayoutMistake.extra_delivery_cells }
+  fruit = cells.read_weight(row.get(1) else "")
+  oil = cells.read_test(row.get(2) else "")
+  :delivery(Delivery { grower: name.key, spelling: name.spelling, fruit, oil })
+}
+
+fn read_line(line: Str) -> Line {
+  // Only a line with no cells is passed over.
+  claim (result is :comment_or_blank) == (split_cells(line) returns row and row.is_empty())
+
+  // Each figure comes from its own cell, and no cell is made up or left unread.
+  claim if result is :tank(grams) {
+    split_cells(line) returns row
+      and row.size == 2
+      and cells.read_name(row[0]).key == "tank"
+      and grams == cells.read_weight(row[1])
+  }
+
+  claim if result is :delivery(delivery) {
+    split_cells(line) returns row
+      and row.size == 3
+      and delivery.grower == cells.read_name(row[0]).key
+      and delivery.spelling == cells.read_name(row[0]).spelling
+      and delivery.fruit == cells.read_weight(row[1])
+      and delivery.oil == cells.read_test(row[2])
+  }
+
+  read_cells(line) catch e {
+    match e {
+      LayoutMistake(mistake) => :bad(explain(mistake))
+      cells.Mistake(mistake) => :bad(mistake.message())
+    }
   }
 }
 
-pub fn parse(text: Str) -> Pressing {
-  var reader = Reader {}
+// A lone CR ends a line too, or a comment could swallow the delivery after it.
+fn read_lines(text: Str) -> List<Line> {
+  // Every line is read once, and by itself.
+  spec written = text.replace("\r\n", "\n").replace("\r", "\n").lines()
+  claim result.size == written.size
+  claim every at, line in result { line == read_line(written[at]) }
 
-  // A lone CR ends a line too, or a comment could swallow the delivery after it.
-  for index, line in text.replace("\r\n", "\n").replace("\r", "\n").lines() {
-    reader.read_line(index + 1, line) catch e {
-      match e {
-        LayoutMistake(mistake) => reader.add_problem(index + 1, explain(mistake))
-        cells.Mistake(mistake) => reader.add_problem(index + 1, mistake.message())
+  text.replace("\r\n", "\n").replace("\r", "\n").lines().map(line => read_line(line))
+}
+
+// Lists all that's wrong with a file, in the order of its lines.
+fn find_problems(lines: [Line]) -> List<Text> {
+  claim result.is_empty() == is_complete(lines)
+
+  var problems = List<Text>(), tank_line: Int? = none
+  for at, line in lines {
+    invariant (tank_line is none) == (lines[..at].count(done => done.is_about_tank()) == 0)
+    invariant problems.is_empty()
+      == (lines[..at].count(done => done.is_about_tank()) <= 1
+        and every done in lines[..at] { done is not :bad(_) | :bad_tank(_) })
+
+    if line.is_about_tank() {
+      if tank_line is some(first) {
+        problems.push("line {at + 1}: the tank was already given on line {first}")
+        continue
       }
+
+      tank_line = at + 1
+    }
+
+    if line is :bad(problem) | :bad_tank(problem) { problems.push("line {at + 1}: {problem}") }
+  }
+
+  if tank_line is none {
+    problems.push("the tank is missing: add a line such as: tank, 184.35 kg")
+  }
+
+  problems
+}
+
+// There's exactly one tank, and no bad line.
+spec fn is_complete(lines: [Line]) -> Bool {
+  lines.count(line => line is :tank(_)) == 1
+    and every line in lines { line is not :bad(_) | :bad_tank(_) }
+}
+
+spec fn deliveries_in(lines: [Line]) -> [Delivery] {
+  lines.filter_map(line => if line is :delivery(delivery) { some(delivery) } else { none })
+}
+
+pub fn parse(text: Str) -> Pressing {
+  claim succeeds == is_complete(read_lines(text))
+
+  // No delivery is dropped, repeated or altered.
+  claim if succeeds { result.deliveries == deliveries_in(read_lines(text)) }
+  claim if succeeds { read_lines(text).has(:tank(result.tank)) }
+
+  lines = read_lines(text)
+  problems = find_problems(lines)
+  if not problems.is_empty() { fail Unreadable { problems } }
+
+  spec all = lines
+  var tank: Grams = 0, deliveries = List<Delivery>()
+  for at, line in take lines {
+    invariant deliveries == deliveries_in(all[..at])
+    invariant all[..at].count(done => done is :tank(_)) == 0 or all.has(:tank(tank))
+
+    match take line {
+      :tank(grams) => tank = grams
+      :delivery(delivery) => deliveries.push(delivery)
+      :comment_or_blank | :bad_tank(_) | :bad(_) => {}
     }
   }
 
-  if reader.tank_line is none {
-    reader.problems.push("the tank is missing: add a line such as: tank, 184.35 kg")
-  }
-
-  if not reader.problems.is_empty() { fail Unreadable { problems: reader.problems } }
-  tank = reader.tank else panic("a tank line is either read or reported")
-  Pressing { tank, deliveries: reader.deliveries }
+  Pressing { tank, deliveries }
 }
