@@ -50,23 +50,88 @@ pub fn read_name(cell: Str) -> Name {
 
 // The unit is required, since a guess could be wrong by a factor of a thousand.
 pub fn read_weight(cell: Str) -> Grams {
+  // Any weight that's written in full is read exactly, in either unit.
+  claim every grams: Grams {
+    if cell == "{grams} g" { succeeds and result == grams }
+  }
+
+  claim every grams: Grams {
+    if cell.bytes == fixed_point_text(grams, 3) + " kg".bytes { succeeds and result == grams }
+  }
+
   written = unicode.trim(cell)
   if written.is_empty() { fail Mistake.missing_weight }
+  prove every grams: Grams {
+    if cell == "{grams} g" { written == cell and written.lower_ascii() == cell }
+  }
+
+  prove every grams: Grams {
+    if cell.bytes == fixed_point_text(grams, 3) + " kg".bytes {
+      written == cell and written.lower_ascii() == cell
+    }
+  }
+
   grams = parse_grams(written.lower_ascii()) else fail Mistake.unreadable_weight(written)
   Grams.of(grams) else fail Mistake.impossible_weight(written)
 }
 
 fn parse_grams(written: Str) -> Int? {
+  claim every grams: Grams {
+    if written == "{grams} g" { result == grams }
+  }
+
+  claim every grams: Grams {
+    if written.bytes == fixed_point_text(grams, 3) + " kg".bytes { result == grams }
+  }
+
   if written.strip_suffix("kg") is some(kilograms) {
-    return decimal.read(unicode.trim(kilograms), 3)
+    prove every grams: Grams {
+      if written.bytes == fixed_point_text(grams, 3) + " kg".bytes {
+        kilograms.bytes == fixed_point_text(grams, 3) + " ".bytes
+      }
+    }
+
+    return decimal.read(trim_number(kilograms), 3)
+  }
+
+  before_unit = try written.strip_suffix("g")
+  number = trim_number(before_unit)
+  prove every grams: Grams {
+    if written == "{grams} g" { before_unit == "{grams} " }
+  }
+
+  prove every grams: Grams {
+    if written == "{grams} g" { number == "{grams}" and not number.has('.') }
   }
 
   // This refuses 184.000 g, which is how much of Europe writes 184000 g.
-  decimal.read_entered(unicode.trim(try written.strip_suffix("g")), 0)
+  decimal.read_entered(number, 0)
+}
+
+// `unicode.trim` would drop the usual space before a unit too, but proofs follow this more easily.
+fn trim_number(text: Str) -> Str {
+  claim every grams: Grams {
+    if text == "{grams} " { result == "{grams}" }
+  }
+
+  claim every grams: Grams {
+    if text.bytes == fixed_point_text(grams, 3) + " ".bytes {
+      result.bytes == fixed_point_text(grams, 3)
+    }
+  }
+
+  unicode.trim(text.trim_suffix(" "))
 }
 
 // The % is required, since a spreadsheet may save 18% as 0.18.
 pub fn read_test(cell: Str) -> PartsPerMillion {
+  // A percentage that's written in full is read exactly, or refused if it's impossible.
+  claim every parts: Int {
+    if cell.bytes == fixed_point_text(parts, 4) + "%".bytes {
+      if 0 <= parts <= 1_000_000 { succeeds and result == parts } else { fails }
+    }
+  }
+
   written = unicode.trim(cell)
   if written.is_empty() { fail Mistake.missing_test }
   percent = written.strip_suffix("%") else fail Mistake.unreadable_test(written)

@@ -43,6 +43,22 @@ fn refuse(problems: [Text]) -> Exit {
 }
 
 fn run(options: Options) -> Exit {
+  // All that's printed is one statement, of the division of the file that was read.
+  claim never uses Stdout except [io.write_stdout]
+  claim io.write_stdout.calls.size <= 1
+  claim before io.write_stdout(printed) {
+    any io.Reader.read_all(_, _) returned input {
+      any pressing_file.parse(parsed) returned read {
+        parsed.bytes == input
+          and pressing.divide(read.tank, read.deliveries) returns divided
+          and printed == statement.write(read.tank, read.deliveries, divided).bytes
+      }
+    }
+  }
+
+  // It only reports success if that statement was written out.
+  claim (result is :divided) == (io.write_stdout returned _)
+
   bytes = io.reader_or_stdin(options.file.path()).read_all() catch e {
     report("{e}")
     return :cannot_read

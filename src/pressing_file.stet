@@ -182,3 +182,49 @@ pub fn parse(text: Str) -> Pressing {
 
   Pressing { tank, deliveries }
 }
+
+// Shuffling a file's lines changes neither whether it's accepted nor anyone's share.
+pub proof fn shuffling_lines_changes_nothing(text: Str, shuffled: Str) {
+  require is_permutation(read_lines(text), read_lines(shuffled))
+  claim if parse(text) returns first {
+    parse(shuffled) returns second
+      and second.tank == first.tank
+      and if pressing.divide(first.tank, first.deliveries) returns division {
+        pressing.divide(second.tank, second.deliveries) == division
+      }
+  }
+
+  if parse(text) returns first {
+    lines_in_any_order(read_lines(text), read_lines(shuffled))
+    if parse(shuffled) returns second {
+      pressing.shuffling_changes_nothing(first.tank, first.deliveries, second.deliveries)
+    }
+  }
+}
+
+proof fn lines_in_any_order(a: [Line], b: [Line]) {
+  require is_permutation(a, b), is_complete(a)
+  claim is_complete(b)
+  claim every x: Grams {
+    every y: Grams {
+      if a.has(:tank(x)) and b.has(:tank(y)) { x == y }
+    }
+  }
+
+  claim is_permutation(deliveries_in(a), deliveries_in(b))
+
+  permutation_filter(a, b, line => line is :tank(_))
+  prove every delivery: Delivery {
+    deliveries_in(a).count_of(delivery) == deliveries_in(b).count_of(delivery)
+  } by {
+    one_delivery_per_line(a, delivery)
+    one_delivery_per_line(b, delivery)
+    permutation_count_of(a, b, :delivery(delivery))
+  }
+}
+
+proof fn one_delivery_per_line(lines: [Line], delivery: Delivery) {
+  claim deliveries_in(lines).count_of(delivery) == lines.count_of(:delivery(delivery))
+
+  if not lines.is_empty() { one_delivery_per_line(lines[..lines.size - 1], delivery) }
+}
