@@ -7,6 +7,9 @@
   it, and it's worth at most one gram a pressing.
 - **Which test results are impossible?** Here, those below 0% or above 100%. The spec gives no
   range for real olives, so a slip such as 81% for 18% is accepted.
+- **Should near matches, such as "De Luca" and "DeLuca" or "Işık" and "IŞIK", be one grower or get a
+  warning?** Here they're two growers, with no warning. Merging them could give one person's oil to
+  another, while someone who's listed twice gets both shares, each rounded by itself.
 
 ## Rules that must always hold
 1. The shares are whole grams, and add up to exactly what's in the tank.
@@ -28,11 +31,15 @@
 - No grower can be called "tank", or have a name that begins with `#` or has a control character.
   Invisible characters in a name are dropped.
 - Names are in Unicode order, ignoring capitals, so "Plot 10" comes before "Plot 2". An accented
-  letter comes just after its plain one.
+  letter comes just after its plain one, so "Álvarez" is between "Azzurra" and "Bruno". A letter with
+  a stroke, such as Ø or Ł, comes after Z.
+- Capitals are matched in full, so "Strauß" and "STRAUSS" are one grower. It doesn't matter whether
+  an accent was typed as part of its letter or after it.
 - If a grower's name is spelled in several ways, the statement uses the one that sorts first, which
   favors capitals.
-- A figure with too many decimals is refused and never rounded. So is a weight in `g` with any
-  decimals, since "184.000 g" may mean 184000 g.
+- A figure with too many decimals is refused and never rounded, unless the extra ones are zeros. A
+  weight in `g` is refused with any decimals, since "184.000 g" may mean 184000 g.
+- A figure may have a + or an exponent, as in 1.85E+01%.
 - A line ends with LF, CR LF or CR. A comment is refused if it has any other line break inside it
   (a vertical tab, a form feed, U+0085, U+2028 or U+2029), since that could hide a delivery.
 - Only the first mistake on each line is reported.

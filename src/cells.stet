@@ -33,7 +33,7 @@ pub fn Mistake.message(self) -> Text {
 // Names with the same `key` are the same grower. Keys also put growers in order.
 pub data Name { key: Text, spelling: Text }
 
-// Drops whatever could make two names differ while they look the same on paper.
+// Drops invisible characters and extra spaces. Whether there's a space at all still counts.
 pub fn read_name(cell: Str) -> Name {
   var visible = ""
   for c in cell.chars {

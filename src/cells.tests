@@ -14,6 +14,11 @@ test "a weight is never guessed or rounded" {
   expect read_weight(each("-1 g", "9000000000.001 kg")) fails :impossible_weight(_)
 }
 
+test "extra zeros and exponents are read, since they change nothing" {
+  expect read_weight(each("1.50000 kg", "1.5e0 kg", "15e2 g", "+1500 g")) == 1500
+  expect read_test(each("18.500000%", "1.85E+01%")) == 185_000
+}
+
 test "a test result is read exactly" (parts: PartsPerMillion) {
   expect read_test("{parts / 10_000}.{(parts % 10_000).zero_pad(4)}%") == parts
 }
@@ -30,14 +35,32 @@ test "a test result is never guessed or rounded" {
   expect read_test(each("%", "n/a", "NaN%", "0.18", "18,2%", "18.33333%")) fails :unreadable_test(_)
 }
 
-test "names that look the same, or differ only in case, are one grower" {
+test "capitals, extra spaces and invisible characters don't make a new grower" {
   other = each("JOSÉ RUIZ", " josé \t ruiz ", "Jose\u{301}\u{a0}Ruiz", "José\u{200b} Ruiz\u{200f}")
   expect read_name(other).key == read_name("José Ruiz").key
+}
+
+test "capitals are matched by Unicode's default rules, and not by Turkish ones" {
+  expect read_name("Strauß").key == read_name("STRAUSS").key
+  expect read_name("Νίκος").key == read_name("ΝΊΚΟΣ").key
+  expect read_name("Işık").key != read_name("IŞIK").key
+  expect read_name("ipek").key != read_name("İPEK").key
+}
+
+test "a space that's left out, or any other change, makes a new grower" {
+  other = each("DeLuca", "De-Luca", "De Luca.", "Luca De", "De Luc\u{430}")
+  expect read_name(other).key != read_name("De Luca").key
+  expect read_name("Νίκος").key != read_name("ΝΙΚΟΣ").key  // Greek capitals drop their accents.
 }
 
 test "accents count, and sort with their letter" {
   expect read_name("José").key != read_name("Jose").key
   expect read_name("Álvarez").key < read_name("bruno").key
+  expect read_name("Azzurra").key < read_name("Álvarez").key
+}
+
+test "a letter with a stroke sorts after Z" {
+  expect read_name("Zeno").key < read_name(each("Østby", "Łukasz")).key
 }
 
 test "a name is tidied, and has to be printable" {

@@ -27,6 +27,21 @@ test "a file is divided" with scenarios {
   })
 }
 
+test "a tie goes to the earlier name, whatever its capitals or its place in the file"
+    with scenarios {
+  with_tool(() => {
+    expect shares_in(run_on("tank, 2 g\nCy, 1 kg, 9%\nbo, 1 kg, 9%\nÁgata, 1 kg, 9%"))
+      == ["Ágata 1", "bo 1", "Cy 0", "Total 2"]
+  })
+}
+
+test "identical lines both count, and a grower who claims nothing is listed" with scenarios {
+  with_tool(() => {
+    expect shares_in(run_on("tank, 9 g\nAna, 1 kg, 9%\nAna, 1 kg, 9%\nBo, 1 kg, 9%\nCy, 1 kg, 0%"))
+      == ["Ana 6", "Bo 3", "Cy 0", "Total 9"]
+  })
+}
+
 test "if anything is wrong with the file, nobody gets a share" with scenarios {
   with_tool(() => {
     expect run_command("-", input: "tank, 9 g\nAna, 5 kg, 9%\nBo, 5 kg\nCy, 5 kg, -2%") == refusal([

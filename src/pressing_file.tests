@@ -47,6 +47,12 @@ test "there's exactly one tank" {
   expect problems_in("tank, 184,35 kg") == ["line 1: {explain(:extra_tank_cells)}"]
 }
 
+test "a grower called Tank is refused, and isn't taken for the tank" {
+  expect problems_in("Tank, 5 kg, 9%") == ["line 1: {explain(:extra_tank_cells)}"]
+  expect problems_in("tank, 1 g\nTank, 5 kg, 9%")
+    == ["line 2: the tank was already given on line 1"]
+}
+
 test "a decimal comma is never misread" {
   expect problems_in("tank, 1 g\nAna, 412,5 kg, 18%")
     == ["line 2: {explain(:extra_delivery_cells)}"]
