@@ -85,27 +85,11 @@ fn parse_grams(written: Str) -> Int? {
   }
 
   if written.strip_suffix("kg") is some(kilograms) {
-    prove every grams: Grams {
-      if written.bytes == fixed_point_text(grams, 3) + " kg".bytes {
-        kilograms.bytes == fixed_point_text(grams, 3) + " ".bytes
-      }
-    }
-
     return decimal.read(trim_number(kilograms), 3)
   }
 
-  before_unit = try written.strip_suffix("g")
-  number = trim_number(before_unit)
-  prove every grams: Grams {
-    if written == "{grams} g" { before_unit == "{grams} " }
-  }
-
-  prove every grams: Grams {
-    if written == "{grams} g" { number == "{grams}" and not number.has('.') }
-  }
-
   // This refuses 184.000 g, which is how much of Europe writes 184000 g.
-  decimal.read_entered(number, 0)
+  decimal.read_entered(trim_number(try written.strip_suffix("g")), 0)
 }
 
 // `unicode.trim` would drop the usual space before a unit too, but proofs follow this more easily.

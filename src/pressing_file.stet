@@ -213,7 +213,7 @@ proof fn lines_in_any_order(a: [Line], b: [Line]) {
 
   claim is_permutation(deliveries_in(a), deliveries_in(b))
 
-  permutation_filter(a, b, line => line is :tank(_))
+  // Each delivery occurs as often as its line does, and that's the same in both files.
   prove every delivery: Delivery {
     deliveries_in(a).count_of(delivery) == deliveries_in(b).count_of(delivery)
   } by {

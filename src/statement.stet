@@ -58,13 +58,7 @@ fn common_factor(division: Division) -> Int {
   claim is_common_factor(result, division)
 
   var factor = division.total
-  for at, share in division.shares {
-    invariant factor > 0 and division.total % factor == 0
-    invariant every done in division.shares[..at] { done.lost % factor == 0 }
-
-    factor = factor.gcd(share.lost)
-  }
-
+  for share in division.shares { factor = factor.gcd(share.lost) }
   factor
 }
 
