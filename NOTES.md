@@ -31,8 +31,8 @@
 - No grower can be called "tank", or have a name that begins with `#` or has a control character.
   Invisible characters in a name are dropped.
 - Names are in Unicode order, ignoring capitals, so "Plot 10" comes before "Plot 2". An accented
-  letter comes just after its plain one, so "Álvarez" is between "Azzurra" and "Bruno". A letter with
-  a stroke, such as Ø or Ł, comes after Z.
+  letter comes just after its plain one, so "Álvarez" is between "Azzurra" and "Bruno". A letter
+  with a stroke, such as Ø or Ł, comes after Z.
 - Capitals are matched in full, so "Strauß" and "STRAUSS" are one grower. It doesn't matter whether
   an accent was typed as part of its letter or after it.
 - If a grower's name is spelled in several ways, the statement uses the one that sorts first, which
