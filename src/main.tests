@@ -42,6 +42,21 @@ test "identical lines both count, and a grower who claims nothing is listed" wit
   })
 }
 
+test "a file that was saved with a byte order mark can be shuffled" with scenarios {
+  lines = "tank, 3 g\nAna, 1 kg, 9%"
+  with_tool(() => {
+    expect shares_in(run_on("\u{feff}# Monday\n{lines}")) == ["Ana 3", "Total 3"]
+    expect shares_in(run_on("{lines}\n\u{feff}# Monday")) == ["Ana 3", "Total 3"]
+  })
+}
+
+test "an invisible mark before a quoted name doesn't make a new grower" with scenarios {
+  with_tool(() => {
+    file = "tank, 1 g\nAna, 3 kg, 9%\nBo, 2 kg, 9%\n\u{200e}\"Bo\", 2 kg, 9%"
+    expect shares_in(run_on(file)) == ["Ana 0", "Bo 1", "Total 1"]
+  })
+}
+
 test "if anything is wrong with the file, nobody gets a share" with scenarios {
   with_tool(() => {
     expect run_command("-", input: "tank, 9 g\nAna, 5 kg, 9%\nBo, 5 kg\nCy, 5 kg, -2%") == refusal([
