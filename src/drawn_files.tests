@@ -26,6 +26,18 @@ pub table Gap | text: Str {
   wide        | " \t "
 }
 
+// What can't be seen at either end of a line, wherever that line is in the file.
+pub table Margin  | text: Str {
+  bare            | ""
+  byte_order_mark | "\u{feff}"
+  direction_mark  | "\u{200e}"
+  mixed           | "\u{feff}\u{a0}\u{200b} "
+}
+
+pub data Margins { left: Margin, right: Margin }
+
+fn Margins.around(self, line: Str) -> Text { "{@left.text}{line}{@right.text}" }
+
 // How a line is written, which has no bearing on what it means.
 pub data Style {
   in_capitals: Bool,
@@ -36,6 +48,7 @@ pub data Style {
   around_cells: Gap,
   before_units: Gap,
   has_empty_cells: Bool,
+  margins: Margins,
 }
 
 pub type PartsPerMillion = Int where 0 <= it <= 1_000_000
@@ -52,7 +65,7 @@ pub table Filler | text: Str {
   old_tank       | "#\ttank, 5 kg"
 }
 
-pub type Content = load(Load) | filler(Filler)
+pub type Content = load(Load) | filler(Filler, Margins)
 
 pub table Ending | text: Str {
   lf             | "\n"
@@ -111,7 +124,7 @@ pub fn Style.line(self, cells: [Text]) -> Text {
     "{@around_cells.text}{cell}{@around_cells.text}"
   })
 
-  written.join(",") + if @has_empty_cells { ",, " } else { "" }
+  @margins.around(written.join(",") + if @has_empty_cells { ",, " } else { "" })
 }
 
 pub fn Load.cells(self) -> List<Text> {
@@ -125,7 +138,7 @@ pub fn File.loads(self) -> List<Load> {
 pub fn File.lines(self) -> List<Text> {
   var lines = @contents.map(content => match content {
     :load(load) => load.style.line(load.cells())
-    :filler(filler) => "{filler.text}"
+    :filler(filler, margins) => margins.around(filler.text)
   })
 
   word = @tank_style.name(if @tank_style.in_capitals { "TANK" } else { "tank" })

@@ -106,12 +106,15 @@ fn read_line(line: Str) -> Line {
   }
 }
 
+// All that stands between one line ending and the next, with nothing dropped.
+spec fn written_lines(text: Str) -> [Str] {
+  text.replace("\r\n", "\n").replace("\r", "\n").split_text("\n")
+}
+
 // A lone CR ends a line too, or a comment could swallow the delivery after it.
 fn read_lines(text: Str) -> List<Line> {
-  // Every line is read once, and by itself.
-  spec written = text.replace("\r\n", "\n").replace("\r", "\n").lines()
-  claim result.size == written.size
-  claim every at, line in result { line == read_line(written[at]) }
+  // Every line is read once, by itself, and in the same way wherever it stands.
+  claim result == written_lines(text).map(line => read_line(line))
 
   text.replace("\r\n", "\n").replace("\r", "\n").lines().map(line => read_line(line))
 }
@@ -185,7 +188,8 @@ pub fn parse(text: Str) -> Pressing {
 
 // Shuffling a file's lines changes neither whether it's accepted nor anyone's share.
 pub proof fn shuffling_lines_changes_nothing(text: Str, shuffled: Str) {
-  require is_permutation(read_lines(text), read_lines(shuffled))
+  require is_permutation(written_lines(text), written_lines(shuffled))
+  require read_lines(shuffled) returns _  // It can't fail, so this only rules out a panic.
   claim if parse(text) returns first {
     parse(shuffled) returns second
       and second.tank == first.tank
@@ -195,6 +199,7 @@ pub proof fn shuffling_lines_changes_nothing(text: Str, shuffled: Str) {
   }
 
   if parse(text) returns first {
+    permutation_map(written_lines(text), written_lines(shuffled), line => read_line(line))
     lines_in_any_order(read_lines(text), read_lines(shuffled))
     if parse(shuffled) returns second {
       pressing.shuffling_changes_nothing(first.tank, first.deliveries, second.deliveries)
