@@ -29,7 +29,8 @@
 - If the oil weighs more than all the fruit, it's still divided, with a warning on standard error.
 - Two identical lines are two deliveries.
 - No grower can be called "tank", or have a name that begins with `#` or has a control character.
-  Invisible characters in a name are dropped.
+- Invisible characters are dropped from a name, and from either end of any line. That includes a
+  byte order mark, on whichever line it is.
 - Names are in Unicode order, ignoring capitals, so "Plot 10" comes before "Plot 2". An accented
   letter comes just after its plain one, so "Álvarez" is between "Azzurra" and "Bruno". A letter
   with a stroke, such as Ø or Ł, comes after Z.

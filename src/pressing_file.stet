@@ -39,7 +39,8 @@ fn is_unusual_line_break(c: Char) -> Bool {
 
 // Returns no cells for a comment or a blank line.
 fn split_cells(line: Str) -> List<Text> {
-  written = unicode.trim(line)
+  // This drops a byte order mark too, which sorting or joining files can leave on any line.
+  written = unicode.trim_where(line, c => c.is_space() or unicode.is_default_ignorable(c))
   if unicode.words(written).first() == "#" {
     if written.chars.any(c => is_unusual_line_break(c)) { fail LayoutMistake.break_in_comment }
     return []
@@ -116,7 +117,7 @@ fn read_lines(text: Str) -> List<Line> {
   // Every line is read once, by itself, and in the same way wherever it stands.
   claim result == written_lines(text).map(line => read_line(line))
 
-  text.replace("\r\n", "\n").replace("\r", "\n").lines().map(line => read_line(line))
+  text.replace("\r\n", "\n").replace("\r", "\n").split_text("\n").map(line => read_line(line))
 }
 
 // Lists all that's wrong with a file, in the order of its lines.
