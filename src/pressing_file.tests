@@ -73,6 +73,11 @@ test "a comment doesn't swallow a delivery that an editor shows on the next line
   expect problems_in("tank, 1 g\n{line_break}# Monday{line_break}") == []
 }
 
+test "a name doesn't swallow what an editor shows on the line above it" {
+  line_break = each("\u{b}", "\u{c}", "\u{85}", "\u{2028}", "\u{2029}")
+  expect parse("tank, 1 g\nMonday{line_break}Ana, 5 kg, 9%") fails Unreadable { .. }
+}
+
 test "an open quote doesn't swallow the next line" {
   expect problems_in("\"Ana, 5 kg, 9%\ntank, 1 g") == ["line 1: {explain(:bad_quotes)}"]
 }
