@@ -1,5 +1,7 @@
 import ./drawn_files { File }
 
+const unusual_breaks: List<Text> = ["\u{b}", "\u{c}", "\u{85}", "\u{2028}", "\u{2029}"]
+
 fn problems_in(text: Str) -> List<Text> {
   _ = parse(text) catch e { return e.problems }
   []
@@ -65,7 +67,7 @@ test "member #12 isn't dropped as a comment" {
 }
 
 test "a comment doesn't swallow a delivery that an editor shows on the next line" {
-  line_break = each("\u{b}", "\u{c}", "\u{85}", "\u{2028}", "\u{2029}")
+  line_break = each(unusual_breaks)
   expect problems_in("tank, 1 g\n# Monday{line_break}Ana, 5 kg, 9%")
     == ["line 2: {explain(:break_in_comment)}"]
 
@@ -74,7 +76,7 @@ test "a comment doesn't swallow a delivery that an editor shows on the next line
 }
 
 test "a name doesn't swallow what an editor shows on the line above it" {
-  line_break = each("\u{b}", "\u{c}", "\u{85}", "\u{2028}", "\u{2029}")
+  line_break = each(unusual_breaks)
   expect parse("tank, 1 g\nMonday{line_break}Ana, 5 kg, 9%") fails Unreadable { .. }
 }
 
@@ -98,4 +100,21 @@ test "every delivery is read as it was meant, however the file is written" (file
   })
 
   expect parse(file.text()) == Pressing { tank: file.tank, deliveries }
+}
+
+type UnusualBreak = Int where 0 <= it < 5
+
+test "a file that's accepted means the same to an editor that breaks more lines" (
+  file: File,
+  position: u16,
+  kind: UnusualBreak,
+) {
+  chars = file.text().char_list().map(c => "{c}")
+  at = Int(position) % (chars.size + 1)
+  (before, after) = (chars[..at].join(""), chars[at..].join(""))
+  read = parse("{before}{unusual_breaks[kind]}{after}") catch _ { return }
+
+  as_shown = "{before}\n{after}"
+  expect problems_in(as_shown) == []
+  expect parse(as_shown) == read
 }
