@@ -41,8 +41,8 @@
 - A figure with too many decimals is refused and never rounded, unless the extra ones are zeros. A
   weight in `g` is refused with any decimals, since "184.000 g" may mean 184000 g.
 - A figure may have a + or an exponent, as in 1.85E+01%.
-- A line ends with LF, CR LF or CR. A comment is refused if it has any other line break inside it
-  (a vertical tab, a form feed, U+0085, U+2028 or U+2029), since that could hide a delivery.
+- A line ends with LF, CR LF or CR. It's refused if it has any other line break inside it (a
+  vertical tab, a form feed, U+0085, U+2028 or U+2029), since an editor may show it as two lines.
 - Only the first mistake on each line is reported.
 - Empty cells at the end of a line are ignored, since spreadsheets add them.
 - The statement's "About" column is the only rounded decimal in it, and decides nothing.

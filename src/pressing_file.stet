@@ -17,7 +17,7 @@ type LayoutMistake =
   | no_commas
   | bad_quotes
   | hash_before_name
-  | break_in_comment
+  | break_in_line
   | extra_tank_cells
   | extra_delivery_cells
 
@@ -25,14 +25,14 @@ table explain(mistake: LayoutMistake) -> Str {
   :no_commas            => "expected cells with commas between them, as in: Maria Rossi, 412.5 kg, 18.2%"
   :bad_quotes           => "a quote is out of place: put quotes around a whole name, or none"
   :hash_before_name     => "a comment needs a space after its #, and a name can't begin with #"
-  :break_in_comment     => "this comment has an unusual line break in it: retype that with Enter"
+  :break_in_line        => "this line has an unusual line break in it: retype that with Enter"
   :extra_tank_cells     => "the tank's line takes one weight, as in: tank, 184.35 kg"
   :extra_delivery_cells =>
     "too many commas: write decimals with a point, and put quotes around a name that has a comma"
 }
 
 // Some editors start a new line at these, and others don't, so there's no telling whether what
-// follows one was meant as part of a comment.
+// follows one was meant as a line of its own.
 fn is_unusual_line_break(c: Char) -> Bool {
   c is '\u{b}' | '\u{c}' | '\u{85}' | '\u{2028}' | '\u{2029}'
 }
@@ -41,10 +41,8 @@ fn is_unusual_line_break(c: Char) -> Bool {
 fn split_cells(line: Str) -> List<Text> {
   // This drops a byte order mark too, which sorting or joining files can leave on any line.
   written = unicode.trim_where(line, c => c.is_space() or unicode.is_default_ignorable(c))
-  if unicode.words(written).first() == "#" {
-    if written.chars.any(c => is_unusual_line_break(c)) { fail LayoutMistake.break_in_comment }
-    return []
-  }
+  if written.chars.any(c => is_unusual_line_break(c)) { fail LayoutMistake.break_in_line }
+  if unicode.words(written).first() == "#" { return [] }
 
   strict = csv.repair(written, ',', csv.Leniency { quotes: :allow_bare, trim_around_quotes: true })
   var rows = csv.rows(strict, ',') catch _ { fail LayoutMistake.bad_quotes }

@@ -69,7 +69,7 @@ test "member #12 isn't dropped as a comment" {
 test "a comment doesn't swallow a delivery that an editor shows on the next line" {
   line_break = each(unusual_breaks)
   expect problems_in("tank, 1 g\n# Monday{line_break}Ana, 5 kg, 9%")
-    == ["line 2: {explain(:break_in_comment)}"]
+    == ["line 2: {explain(:break_in_line)}"]
 
   // At either end of the comment, it hides nothing.
   expect problems_in("tank, 1 g\n{line_break}# Monday{line_break}") == []
@@ -77,7 +77,8 @@ test "a comment doesn't swallow a delivery that an editor shows on the next line
 
 test "a name doesn't swallow what an editor shows on the line above it" {
   line_break = each(unusual_breaks)
-  expect parse("tank, 1 g\nMonday{line_break}Ana, 5 kg, 9%") fails Unreadable { .. }
+  expect problems_in("tank, 1 g\nMonday{line_break}Ana, 5 kg, 9%")
+    == ["line 2: {explain(:break_in_line)}"]
 }
 
 test "an open quote doesn't swallow the next line" {
