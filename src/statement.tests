@@ -87,6 +87,12 @@ test "the smallest claim is shown in full" {
     .contains("A            0.001   0.0001   0.000001")
 }
 
+test "one very long name doesn't make every row as long" {
+  others = List.filled_by(100, at => "Plot {at}, 1 kg, 9%").join("\n")
+  file = "tank, 1 g\n{"x".repeat(2000)}, 1 kg, 9%\n{others}"
+  expect statement_for(file).size < 20 * file.size
+}
+
 // The rest of this file reads a statement as a grower with a calculator would. It works out each
 // figure afresh from the deliveries, and shares no arithmetic or formatting with the program.
 
