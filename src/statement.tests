@@ -280,3 +280,24 @@ test "every figure is right in the largest pressing" {
     Delivery { grower: "total", spelling: "Total", fruit: 1, oil: 1 },
   ])
 }
+
+type NameSize = Int where 1 <= it <= 500
+
+test "a row is only long if its own name is" (
+  tank: Grams,
+  loads: List<Load>,
+  sizes: [NameSize; 3],
+) {
+  deliveries = loads.map(load => Delivery {
+    grower: "q".repeat(sizes[load.member % 3]),
+    spelling: "Q".repeat(sizes[load.member % 3]),
+    fruit: Int(load.fruit),
+    oil: load.oil,
+  })
+
+  check_every_figure(tank, deliveries)
+  division = pressing.divide(tank, deliveries) catch :no_oil_found { return }
+  for line in write(tank, deliveries, division).lines() {
+    expect line.size - line.count("Q") <= 150
+  }
+}
