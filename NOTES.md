@@ -46,3 +46,4 @@
 - Only the first mistake on each line is reported.
 - Empty cells at the end of a line are ignored, since spreadsheets add them.
 - The statement's "About" column is the only rounded decimal in it, and decides nothing.
+- A name that's over 60 columns wide is printed in full, but its figures aren't lined up.

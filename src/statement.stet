@@ -167,7 +167,31 @@ type Rows = List<List<Text>>
 fn section(heading: Str, take rows: Rows, take total: List<Text>) -> Text {
   rows.push([])
   rows.push(total)
-  "{heading}\n\n{unicode.format_table(rows, [:left, :right, :right, :right])}"
+  "{heading}\n\n{line_up(rows)}"
+}
+
+const widest_aligned_name = 60
+
+// A wider name is printed in full, but its row isn't lined up, or every row would be as long.
+fn line_up(take rows: Rows) -> Text {
+  var wide_names = Map<Int, Text>()
+  for at, edit row in rows {
+    if not row.is_empty() and unicode.display_width(row[0]) > widest_aligned_name {
+      wide_names[at] = replace(edit row[0], "")
+    }
+  }
+
+  aligned = unicode.format_table(rows, [:left, :right, :right, :right])
+  var text = ""
+  for at, line in aligned.lines() {
+    if wide_names.get(at) is some(name) {
+      text.add("{name}  {line.trim_start()}\n")
+    } else {
+      text.add("{line}\n")
+    }
+  }
+
+  text
 }
 
 // Shows a column of counts as decimals that line up, without zeros that all of them end in.
