@@ -50,24 +50,27 @@ pub fn read_name(cell: Str) -> Name {
 
 // The unit is required, since a guess could be wrong by a factor of a thousand.
 pub fn read_weight(cell: Str) -> Grams {
-  // Any weight that's written in full is read exactly, in either unit.
+  // Any weight that's written in full is read exactly, in either unit and with any spaces around
+  // it.
   claim every grams: Grams {
-    if cell == "{grams} g" { succeeds and result == grams }
+    if unicode.trim(cell) == "{grams} g" { succeeds and result == grams }
   }
 
   claim every grams: Grams {
-    if cell.bytes == fixed_point_text(grams, 3) + " kg".bytes { succeeds and result == grams }
+    if unicode.trim(cell).bytes == fixed_point_text(grams, 3) + " kg".bytes {
+      succeeds and result == grams
+    }
   }
 
   written = unicode.trim(cell)
   if written.is_empty() { fail Mistake.missing_weight }
   prove every grams: Grams {
-    if cell == "{grams} g" { written == cell and written.lower_ascii() == cell }
+    if written == "{grams} g" { written.lower_ascii() == written }
   }
 
   prove every grams: Grams {
-    if cell.bytes == fixed_point_text(grams, 3) + " kg".bytes {
-      written == cell and written.lower_ascii() == cell
+    if written.bytes == fixed_point_text(grams, 3) + " kg".bytes {
+      written.lower_ascii() == written
     }
   }
 
@@ -111,7 +114,7 @@ fn trim_number(text: Str) -> Str {
 pub fn read_test(cell: Str) -> PartsPerMillion {
   // A percentage that's written in full is read exactly, or refused if it's impossible.
   claim every parts: Int {
-    if cell.bytes == fixed_point_text(parts, 4) + "%".bytes {
+    if unicode.trim(cell).bytes == fixed_point_text(parts, 4) + "%".bytes {
       if 0 <= parts <= 1_000_000 { succeeds and result == parts } else { fails }
     }
   }
