@@ -59,6 +59,16 @@ fn run(options: Options) -> Exit {
   // It only reports success if that statement was written out.
   claim (result is :divided) == (io.write_stdout returned _)
 
+  // It only gives up on a file that can't be read or divided.
+  claim io.reader_or_stdin failed _ or io.Reader.read_all called
+  claim if io.write_stdout never called {
+    every io.Reader.read_all(_, _) returned input {
+      not (input.utf8() is some(text)
+        and pressing_file.parse(text) returns read
+        and pressing.divide(read.tank, read.deliveries) returns _)
+    }
+  }
+
   bytes = io.reader_or_stdin(options.file.path()).read_all() catch e {
     report("{e}")
     return :cannot_read
@@ -82,6 +92,13 @@ fn run(options: Options) -> Exit {
 }
 
 fn main() -> u8 {
+  // Given a file, it prints only what one run does, and exits with 0 just if that's a statement.
+  claim never uses Stdout except [run, cli.read, cli.report]
+  claim run.calls.size <= 1
+  claim (cli.read returned _) == (run called)
+  claim (cli.read returned _) == (cli.report never called)
+  claim cli.report called or (result == 0) == (run returned :divided)
+
   options = cli.read<Options>("oilshare") catch e { return cli.report(e) }
   run(options).code
 }
