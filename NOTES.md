@@ -1,6 +1,12 @@
 # Notes
 
 ## Open questions
+- **Should "1.250 kg" be refused?** Here it's 1250 g, with no warning. Someone who puts a point
+  between thousands means 1250 kg, and would get a thousandth of their claim. Refusing three
+  decimals would prevent that, but a weight to the gram would then have to be written in `g`.
+- **Should a comment that reads like a delivery get a warning, or be refused?** Here
+  "# 12, 5 kg, 9%" is skipped without a word. That lets the operator strike out a delivery, but if
+  "# 12" is a member's number, that member's oil goes to the others.
 - **Should one missing test hold up the whole pressing?** It does here. Any stand-in, such as zero
   or the average, would move oil between growers without their agreement.
 - **Is it fair that a tie always goes to the earlier name?** It's repeatable and anyone can check
@@ -9,7 +15,10 @@
   range for real olives, so a slip such as 81% for 18% is accepted.
 - **Should near matches, such as "De Luca" and "DeLuca" or "Işık" and "IŞIK", be one grower or get a
   warning?** Here they're two growers, with no warning. Merging them could give one person's oil to
-  another, while someone who's listed twice gets both shares, each rounded by itself.
+  another, while someone who's listed twice gets both shares, each rounded by itself. The same
+  goes for D'Amico and D’Amico, whose apostrophes differ.
+- **Should "Weiß" and "Weiss" be two growers?** Here they're one, since both are WEISS in capitals,
+  and the statement lists only "Weiss". Keeping them apart would also part "Strauß" from "STRAUSS".
 
 ## Rules that must always hold
 1. The shares are whole grams, and add up to exactly what's in the tank.
