@@ -50,8 +50,7 @@ pub fn read_name(cell: Str) -> Name {
 
 // The unit is required, since a guess could be wrong by a factor of a thousand.
 pub fn read_weight(cell: Str) -> Grams {
-  // Any weight that's written in full is read exactly, in either unit and with any spaces around
-  // it.
+  // Any weight that's written in full is read exactly, in either unit, ignoring outer spaces.
   claim every grams: Grams {
     if unicode.trim(cell) == "{grams} g" { succeeds and result == grams }
   }
@@ -64,15 +63,6 @@ pub fn read_weight(cell: Str) -> Grams {
 
   written = unicode.trim(cell)
   if written.is_empty() { fail Mistake.missing_weight }
-  prove every grams: Grams {
-    if written == "{grams} g" { written.lower_ascii() == written }
-  }
-
-  prove every grams: Grams {
-    if written.bytes == fixed_point_text(grams, 3) + " kg".bytes {
-      written.lower_ascii() == written
-    }
-  }
 
   grams = parse_grams(written.lower_ascii()) else fail Mistake.unreadable_weight(written)
   Grams.of(grams) else fail Mistake.impossible_weight(written)

@@ -172,7 +172,6 @@ pub fn parse(text: Str) -> Pressing {
   spec all = lines
   var tank: Grams = 0, deliveries = List<Delivery>()
   for at, line in take lines {
-    invariant deliveries == deliveries_in(all[..at])
     invariant all[..at].count(done => done is :tank(_)) == 0 or all.has(:tank(tank))
 
     match take line {
@@ -198,6 +197,7 @@ pub proof fn shuffling_lines_changes_nothing(text: Str, shuffled: Str) {
   }
 
   if parse(text) returns first {
+    // Each line is read by itself, so what's read is only shuffled too.
     permutation_map(written_lines(text), written_lines(shuffled), line => read_line(line))
     lines_in_any_order(read_lines(text), read_lines(shuffled))
     if parse(shuffled) returns second {
