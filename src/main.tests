@@ -74,6 +74,30 @@ test "if anything is wrong with the file, nobody gets a share" with scenarios {
   })
 }
 
+test "a weight that may have a point between thousands is refused" with scenarios {
+  with_tool(() => {
+    expect run_on("tank, 360 kg\nAna, 1.250 kg, 18%\nBo, 750 kg, 18%\n")
+      == refusal([`line 2: the weight "1.250 kg" can be read in two ways: write 1250 kg or 1250 g`])
+    expect run_on("Ana, 4000 kg, 18%\nBo, 2000 kg, 18%\ntank, +1.200KG\n")
+      == refusal([`line 3: the weight "+1.200KG" can be read in two ways: write 1200 kg or 1200 g`])
+  })
+}
+
+test "any other weight with a point is divided" with scenarios {
+  file = """
+    tank, 12.500 kg
+    Ana, 0.750 kg, 20%
+    Ana, 1.25 kg, 20%
+    Bo, 1255 g, 20%
+    Cy, 62.125 kg, 20%
+    """
+  with_tool(() => {
+    result = run_on(file)
+    expect result.exit_code == 0 and result.stderr == ""
+    expect shares_in(result) == ["Ana 382", "Bo 240", "Cy 11878", "Total 12500"]
+  })
+}
+
 test "more oil than fruit is divided, with a warning" with scenarios {
   with_tool(() => {
     expect run_command("-", input: "tank, 5 g\nAna, 5 g, 9%").stderr == ""
