@@ -48,16 +48,30 @@ pub fn read_name(cell: Str) -> Name {
   Name { key: unicode.nfd(unicode.name_key(spelling)), spelling }
 }
 
+// From 1.000 kg to 9.999 kg, in any capitals, and with or without a + or a space before the unit.
+pub spec fn has_two_readings(cell: Str) -> Bool {
+  any grams in 1000..=9999 {
+    any sign in ["", "+"] {
+      any gap in ["", " "] {
+        unicode.trim(cell).bytes.lower_ascii()
+          == sign.bytes + fixed_point_text(grams, 3) + gap.bytes + "kg".bytes
+      }
+    }
+  }
+}
+
 // The unit is required, since a guess could be wrong by a factor of a thousand.
 pub fn read_weight(cell: Str) -> Grams {
-  // Any weight that's written in full is read exactly, in either unit, ignoring outer spaces.
+  claim if has_two_readings(cell) { fails }
+
+  // Any other that's written in full is read exactly, in either unit, ignoring outer spaces.
   claim every grams: Grams {
     if unicode.trim(cell) == "{grams} g" { succeeds and result == grams }
   }
 
   claim every grams: Grams {
     if unicode.trim(cell).bytes == fixed_point_text(grams, 3) + " kg".bytes {
-      succeeds and result == grams
+      if 1000 <= grams <= 9999 { fails } else { succeeds and result == grams }
     }
   }
 

@@ -1,6 +1,29 @@
 test "a weight is read exactly, in either unit" (grams: Grams) {
   expect read_weight("{grams} g") == grams
-  expect read_weight("{grams / 1000}.{(grams % 1000).zero_pad(3)} kg") == grams
+  if grams < 1000 or grams > 9999 {
+    expect read_weight("{grams / 1000}.{(grams % 1000).zero_pad(3)} kg") == grams
+  }
+}
+
+fn reading_of(cell: Str) -> Grams? {
+  read_weight(cell) catch _ { return none }
+}
+
+test "just the weights from 1.000 kg to 9.999 kg are refused, however they're typed" {
+  sign = each("", "+", " +")
+  unit = each("kg", " kg", " KG ", "Kg", " \t kg", "\u{a0}kg", "\u{202f}kG")
+  for grams in 0..=11_000 {
+    expected: Grams? = if 1000 <= grams <= 9999 { none } else { grams }
+    expect reading_of("{sign}{grams / 1000}.{(grams % 1000).zero_pad(3)}{unit}") == expected
+  }
+}
+
+test "a weight of a few kilos can be written in any other way" {
+  cell = each("1.25 kg", "1.2500 kg", "01.250 kg", "1.250e0 kg", "1250 g", "125e-2 kg")
+  expect read_weight(cell) == 1250
+  expect read_weight("1.5e1 kg") == 15_000  // It's as long as 1.250, with its point in that place.
+  expect read_weight("-1.250 kg") fails :impossible_weight(_)
+  expect read_weight("1.250 g") fails :unreadable_weight(_)
 }
 
 test "a weight's spaces and capitals don't matter" {

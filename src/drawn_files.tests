@@ -105,7 +105,10 @@ fn Style.number(self, whole: Int, decimals: Str) -> Text {
 }
 
 fn Style.weight(self, grams: Int) -> Text {
-  kilograms = @number(grams / 1000, (grams % 1000).zero_pad(3))
+  var kilograms = @number(grams / 1000, (grams % 1000).zero_pad(3))
+
+  // 1.250 kg would be refused, and 1.2500 kg is the nearest way to write it that isn't.
+  if 1000 <= grams <= 9999 and kilograms.size == 5 { kilograms.add("0") }
   match @unit {
     :g => "{grams}{@before_units.text}g"
     :kg => "{kilograms}{@before_units.text}kg"
@@ -185,13 +188,29 @@ pub table Slip    | cell: Cell  | written: Str    | report: Str {
   over_100        | :percentage | "100.0001%"     | `the test result "100.0001%" is impossible`
 }
 
-pub type Fault = slip(Slip) | extra_cell | open_quote | semicolons
+pub type FewTonnes = Int where 1000 <= it <= 9999
+
+// A weight in kg, as someone who puts a point between thousands writes it.
+pub data Thousands { kilograms: FewTonnes, has_plus: Bool }
+
+pub fn Thousands.cell(self, style: Style) -> Text {
+  sign = if @has_plus { "+" } else { "" }
+  unit = if style.unit is :upper_kg { "KG" } else { "kg" }
+  "{sign}{@kilograms / 1000}.{(@kilograms % 1000).zero_pad(3)}{style.before_units.text}{unit}"
+}
+
+pub fn Thousands.report(self, style: Style) -> Text {
+  "the weight \"{@cell(style)}\" can be read in two ways: write {@kilograms} kg or {@kilograms} g"
+}
+
+pub type Fault = slip(Slip) | thousands(Thousands) | extra_cell | open_quote | semicolons
 pub data BadLine { load: Load, fault: Fault, position: u8 }
 
 pub fn BadLine.text(self) -> Text {
   var cells = @load.cells()
   match @fault {
     :slip(slip) => cells[Int(slip.cell)] = slip.written
+    :thousands(weight) => cells[1] = weight.cell(@load.style)
     :extra_cell => cells.push("9%")
     :open_quote => return "\"Ana, {cells[1]}, {cells[2]}"
     :semicolons => return "Ana;{cells[1]};{cells[2]}"
@@ -203,6 +222,7 @@ pub fn BadLine.text(self) -> Text {
 pub fn BadLine.report(self) -> Text {
   match @fault {
     :slip(slip) => slip.report
+    :thousands(weight) => weight.report(@load.style)
     :extra_cell => "too many commas"
     :open_quote => "a quote is out of place"
     :semicolons => "expected cells with commas between them"

@@ -1,7 +1,7 @@
 // These tests run the real main on a simulated machine.
 import random
 import server/scenarios { CommandResult, run_command, start_command, write_file }
-import ./drawn_files { BadLine, Content, File, Grower, Load, Style }
+import ./drawn_files { BadLine, Content, File, Grower, Load, Style, Thousands }
 
 fn with_tool(scene: fn()) {
   text = "tank, 900 g\nAna, 5 kg, 10%\nBo, 5 kg, 20%\n"
@@ -208,5 +208,16 @@ test "each bad line in a file is reported, and nobody gets a share" (
     expect result.exit_code == 1 and result.stdout == ""
     expect result.stderr.lines().size == expected.size
     for at, line in result.stderr.lines() { expect line.starts_with(expected[at]) }
+  })
+}
+
+test "a tank with a point between thousands is never divided" (file: File, weight: Thousands)
+    with scenarios {
+  var lines = file.lines()
+  at = Int(file.tank_position) % lines.size
+  lines[at] = file.tank_style.line(["tank", weight.cell(file.tank_style)])
+  with_tool(() => {
+    expect run_on(file.joined(lines))
+      == refusal(["line {at + 1}: {weight.report(file.tank_style)}"])
   })
 }

@@ -184,6 +184,15 @@ pub fn parse(text: Str) -> Pressing {
   Pressing { tank, deliveries }
 }
 
+// A file is never accepted if a tank or a delivery in it has a weight like 1.250 kg.
+pub proof fn two_readings_are_never_divided(text: Str, at: Int) {
+  require 0 <= at < written_lines(text).size
+  require split_cells(written_lines(text)[at]) returns row
+    and row.size >= 2
+    and cells.has_two_readings(row[1])
+  claim not (parse(text) returns _)
+}
+
 // Shuffling a file's lines changes neither whether it's accepted nor anyone's share.
 pub proof fn shuffling_lines_changes_nothing(text: Str, shuffled: Str) {
   require is_permutation(written_lines(text), written_lines(shuffled))
