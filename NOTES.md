@@ -1,9 +1,6 @@
 # Notes
 
 ## Open questions
-- **Should "1.250 kg" be refused?** Here it's 1250 g, with no warning. Someone who puts a point
-  between thousands means 1250 kg, and would get a thousandth of their claim. Refusing three
-  decimals would prevent that, but a weight to the gram would then have to be written in `g`.
 - **Should a comment that reads like a delivery get a warning, or be refused?** Here
   "# 12, 5 kg, 9%" is skipped without a word. That lets the operator strike out a delivery, but if
   "# 12" is a member's number, that member's oil goes to the others.
@@ -30,6 +27,7 @@
 6. Nothing is guessed. If a test is missing or impossible, or a line can't be read, nobody gets a
    share until it's mended.
 7. The statement shows the figures that my share really came from.
+8. A file with a delivery or a tank of a weight written like `1.250 kg` is never divided.
 
 ## Other rules
 - A grower whose claims come to nothing, at 0% or 0 kg, is still listed, with 0 g. An empty tank

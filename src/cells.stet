@@ -9,6 +9,7 @@ pub type Mistake =
   | unprintable_name
   | missing_weight
   | unreadable_weight(Text)
+  | ambiguous_weight(Text, Grams)
   | impossible_weight(Text)
   | missing_test
   | unreadable_test(Text)
@@ -21,6 +22,8 @@ pub fn Mistake.message(self) -> Text {
     :missing_weight => "the weight is missing"
     :unreadable_weight(cell) =>
       "can't read the weight \"{cell}\": write it to the gram, as in 412.5 kg or 412500 g"
+    :ambiguous_weight(cell, figure) =>
+      "the weight \"{cell}\" can be read in two ways: write {figure} kg or {figure} g"
     :impossible_weight(cell) =>
       "the weight \"{cell}\" is impossible: it must be from 0 to {pressing.max_grams / 1000} kg"
     :missing_test => "the test result is missing"
@@ -78,8 +81,17 @@ pub fn read_weight(cell: Str) -> Grams {
   written = unicode.trim(cell)
   if written.is_empty() { fail Mistake.missing_weight }
 
-  grams = parse_grams(written.lower_ascii()) else fail Mistake.unreadable_weight(written)
-  Grams.of(grams) else fail Mistake.impossible_weight(written)
+  lower = written.lower_ascii()
+  count = parse_grams(lower) else fail Mistake.unreadable_weight(written)
+  grams = Grams.of(count) else fail Mistake.impossible_weight(written)
+  if may_separate_thousands(lower) { fail Mistake.ambiguous_weight(written, grams) }
+  grams
+}
+
+// Much of Europe writes 1250 kg as 1.250 kg.
+fn may_separate_thousands(written: Str) -> Bool {
+  kilograms = written.strip_suffix("kg") else return false
+  trim_number(kilograms).trim_prefix("+").bytes is ['1'..='9', '.', '0'..='9', '0'..='9', '0'..='9']
 }
 
 fn parse_grams(written: Str) -> Int? {
