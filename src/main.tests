@@ -107,6 +107,34 @@ test "more oil than fruit is divided, with a warning" with scenarios {
   })
 }
 
+fn unlikely_test(line_number: Int, percent: Str) -> Text {
+  "oilshare: warning: line {line_number}: the test result {percent}% is unlikely, "
+    + "so check its digits: most are from 5% to 40%\n"
+}
+
+test "an unlikely test result is divided, with a warning" with scenarios {
+  with_tool(() => {
+    swapped = run_on("tank, 100 kg\nAna, 250 kg, 81%\nBo, 250 kg, 18%\n")
+    expect swapped.exit_code == 0 and swapped.stderr == unlikely_test(2, "81")
+    expect shares_in(swapped) == ["Ana 81818", "Bo 18182", "Total 100000"]
+
+    fraction = run_on("tank, 100 kg\nAna, 250 kg, 0.18%\nBo, 250 kg, 18%\n")
+    expect fraction.exit_code == 0 and fraction.stderr == unlikely_test(2, "0.18")
+    expect shares_in(fraction) == ["Ana 990", "Bo 99010", "Total 100000"]
+  })
+}
+
+test "exactly 5% or 40% gets no warning, and anything beyond does" with scenarios {
+  beyond = each("4.9999", "40.0001", "0", "100")
+  with_tool(() => {
+    result = run_on("tank, 40 kg\nAna, 100 kg, 5%\nBo, 100 kg, 40%\nCy, 100 kg, {beyond}%\n")
+    expect result.exit_code == 0 and result.stderr == unlikely_test(4, beyond)
+    if beyond == "4.9999" {
+      expect shares_in(result) == ["Ana 4000", "Bo 32000", "Cy 4000", "Total 40000"]
+    }
+  })
+}
+
 test "a missing file or a wrong command line exits with 2" with scenarios {
   with_tool(() => {
     expect run_command("x")
