@@ -150,6 +150,11 @@ pub fn File.lines(self) -> List<Text> {
   lines
 }
 
+// The number of the line that has `@contents[at]`.
+pub fn File.line_number(self, at: Int) -> Int {
+  if at < Int(@tank_position) % (@contents.size + 1) { at + 1 } else { at + 2 }
+}
+
 // Joins `lines`, which may have been shuffled or spoiled, as this file joins its own.
 pub fn File.joined(self, lines: [Text]) -> Text {
   var text = if @has_byte_order_mark { "\u{feff}" } else { "" }

@@ -191,10 +191,54 @@ test "the printed shares match a plain model" (file: File) with scenarios {
   })
 }
 
+fn model_warnings(file: File) -> Text {
+  var warnings = ""
+  for at, content in file.contents {
+    if content is :load(load) and load.oil is not 50_000..=400_000 {
+      percent = "{load.oil / 10_000}.{(load.oil % 10_000).zero_pad(4)}".without_trailing_zeros()
+      warnings.add(unlikely_test(file.line_number(at), percent))
+    }
+  }
+
+  if file.tank > file.loads().sum(load => Int(load.grams)) {
+    warnings.add("oilshare: warning: the oil weighs more than all the fruit, ")
+    warnings.add("so check the weights and their units\n")
+  }
+
+  warnings
+}
+
+test "a file that's divided gets each of its warnings in order, and a refused one gets none" (
+  file: File,
+) with scenarios {
+  with_tool(() => {
+    result = run_on(file.text())
+    if model_shares(file.tank, file.loads()).is_empty() {
+      expect result
+        == refusal(["no delivery has any oil in it, so there are no claims to divide by"])
+    } else {
+      expect result.exit_code == 0 and result.stderr == model_warnings(file)
+    }
+  })
+}
+
+// A warning moves with its line, so this drops the line numbers and sorts what's left.
+fn ignoring_line_order(result: CommandResult) -> CommandResult {
+  messages = result.stderr.lines().map(message => {
+    numbered = message.strip_prefix("oilshare: warning: line ") else return "{message}"
+    "{numbered.cut(':').1 else panic("a colon follows the line's number")}"
+  })
+
+  CommandResult { ..result, stderr: messages.sorted().join("\n") }
+}
+
 test "a shuffled file gives the same statement" (file: File, seed: u64) with scenarios {
   var shuffled = file.lines(), rng = random.new(seed)
   rng.shuffle(edit shuffled)
-  with_tool(() => { expect run_on(file.joined(shuffled)) == run_on(file.text()) })
+  with_tool(() => {
+    expect ignoring_line_order(run_on(file.joined(shuffled)))
+      == ignoring_line_order(run_on(file.text()))
+  })
 }
 
 test "a split delivery gives the same shares" (file: File, whole: Load, cut: u32, style: Style)
