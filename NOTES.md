@@ -8,8 +8,6 @@
   or the average, would move oil between growers without their agreement.
 - **Is it fair that a tie always goes to the earlier name?** It's repeatable and anyone can check
   it, and it's worth at most one gram a pressing.
-- **Which test results are impossible?** Here, those below 0% or above 100%. The spec gives no
-  range for real olives, so a slip such as 81% for 18% is accepted.
 - **Should near matches, such as "De Luca" and "DeLuca" or "Işık" and "IŞIK", be one grower or get a
   warning?** Here they're two growers, with no warning. Merging them could give one person's oil to
   another, while someone who's listed twice gets both shares, each rounded by itself. The same
@@ -28,12 +26,13 @@
    share until it's mended.
 7. The statement shows the figures that my share really came from.
 8. A file with a delivery or a tank of a weight written like `1.250 kg` is never divided.
+9. A warning changes neither the statement nor the exit code.
 
 ## Other rules
 - A grower whose claims come to nothing, at 0% or 0 kg, is still listed, with 0 g. An empty tank
   gives everyone 0 g.
 - If nobody claims any oil, the file is refused, even if the tank is empty.
-- If the oil weighs more than all the fruit, it's still divided, with a warning on standard error.
+- A statement that can't be written isn't followed by any warnings.
 - Two identical lines are two deliveries.
 - No grower can be called "tank", or have a name that begins with `#` or has a control character.
 - Invisible characters are dropped from a name, and from either end of any line. That includes a

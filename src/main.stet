@@ -42,6 +42,13 @@ fn refuse(problems: [Text]) -> Exit {
   :bad_pressing
 }
 
+fn warn(file: pressing_file.Pressing) {
+  for warning in file.warnings { report("warning: {warning.message()}") }
+  if file.tank > file.deliveries.sum(delivery => Int(delivery.fruit)) {
+    report("warning: the oil weighs more than all the fruit, so check the weights and their units")
+  }
+}
+
 fn run(options: Options) -> Exit {
   // All that's printed is one statement, of the division of the file that was read.
   claim never uses Stdout except [io.write_stdout]
@@ -58,6 +65,13 @@ fn run(options: Options) -> Exit {
 
   // It only reports success if that statement was written out.
   claim (result is :divided) == (io.write_stdout returned _)
+
+  // The file's warnings follow its statement, so a file that's refused gets none.
+  claim (warn called) == (result is :divided)
+  claim before warn(_) { io.write_stdout returned _ }
+  claim before warn(warned) {
+    any pressing_file.parse(_) returned read { warned == read }
+  }
 
   // It only gives up on a file that can't be read or divided.
   claim io.reader_or_stdin failed _ or io.Reader.read_all called
@@ -83,11 +97,8 @@ fn run(options: Options) -> Exit {
     return :output_is_lost
   }
 
-  // This comes last, so that a long statement doesn't scroll it off the screen.
-  if file.tank > file.deliveries.sum(delivery => Int(delivery.fruit)) {
-    report("warning: the oil weighs more than all the fruit, so check the weights and their units")
-  }
-
+  // This comes last, so that a long statement doesn't scroll the warnings off the screen.
+  warn(file)
   :divided
 }
 

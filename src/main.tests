@@ -152,6 +152,15 @@ test "a statement that can't be written exits with 3" with scenarios {
   })
 }
 
+test "a statement that can't be written isn't followed by warnings" with scenarios {
+  with_tool(() => {
+    write_file("unlikely.txt", "tank, 6 g\nAna, 5 g, 81%")
+    process = start_command("unlikely.txt")
+    process.close_output()
+    expect process.wait_for_exit(1m) == 3 and not process.stderr().contains("warning")
+  })
+}
+
 fn run_on(text: Text) -> CommandResult { run_command("-", input: text) }
 
 // Follows the spec's words, a gram at a time, and calls none of the program's code.

@@ -4,11 +4,27 @@
 //     tank, 184.35 kg
 //     Maria Rossi, 412.5 kg, 18.2%
 import csv
+import decimal
 import unicode
 import ./cells
-import ./pressing { Delivery, Grams }
+import ./pressing { Delivery, Grams, PartsPerMillion }
 
-pub data Pressing { tank: Grams, deliveries: List<Delivery> }
+pub data Pressing { tank: Grams, deliveries: List<Delivery>, warnings: List<Warning> }
+
+// A line that's allowed, but may well be a slip.
+pub data Warning { line_number: Int, doubt: Doubt }
+pub type Doubt = unlikely_test(PartsPerMillion)
+
+pub fn Warning.message(self) -> Text {
+  advice = match @doubt {
+    :unlikely_test(oil) => {
+      percent = decimal.text(oil, 4).without_trailing_zeros()
+      "the test result {percent}% is unlikely, so check its digits: most are from 5% to 40%"
+    }
+  }
+
+  "line {@line_number}: {advice}"
+}
 
 // Everything that's wrong with a file, so that the operator can mend it in one go.
 pub data Unreadable { problems: List<Text> }
@@ -148,6 +164,39 @@ fn find_problems(lines: [Line]) -> List<Text> {
   problems
 }
 
+fn Line.doubt(self) -> Doubt? {
+  claim (result is not none)
+    == (self is :delivery(delivery) and (delivery.oil < 5 * 10_000 or delivery.oil > 40 * 10_000))
+
+  if self is :delivery(delivery) and delivery.oil is not 50_000..=400_000 {
+    return :unlikely_test(delivery.oil)
+  }
+
+  none
+}
+
+fn find_warnings(lines: [Line]) -> List<Warning> {
+  // Each doubtful line gets one warning, with its own number and in order, and no other gets any.
+  claim result.strictly_sorted((a, b) => a.line_number < b.line_number)
+  claim every warning in result {
+    1 <= warning.line_number <= lines.size
+      and lines[warning.line_number - 1].doubt() == warning.doubt
+  }
+
+  claim every at in 0..lines.size {
+    if lines[at].doubt() is not none {
+      any warning in result { warning.line_number == at + 1 }
+    }
+  }
+
+  var warnings = List<Warning>()
+  for at, line in lines {
+    if line.doubt() is some(doubt) { warnings.push(Warning { line_number: at + 1, doubt }) }
+  }
+
+  warnings
+}
+
 // There's exactly one tank, and no bad line.
 spec fn is_complete(lines: [Line]) -> Bool {
   lines.count(line => line is :tank(_)) == 1
@@ -164,11 +213,13 @@ pub fn parse(text: Str) -> Pressing {
   // No delivery is dropped, repeated or altered.
   claim if succeeds { result.deliveries == deliveries_in(read_lines(text)) }
   claim if succeeds { read_lines(text).has(:tank(result.tank)) }
+  claim if succeeds { result.warnings == find_warnings(read_lines(text)) }
 
   lines = read_lines(text)
   problems = find_problems(lines)
   if not problems.is_empty() { fail Unreadable { problems } }
 
+  warnings = find_warnings(lines)
   spec all = lines
   var tank: Grams = 0, deliveries = List<Delivery>()
   for at, line in take lines {
@@ -181,7 +232,7 @@ pub fn parse(text: Str) -> Pressing {
     }
   }
 
-  Pressing { tank, deliveries }
+  Pressing { tank, deliveries, warnings }
 }
 
 // A file is never accepted if a tank or a delivery in it has a weight like 1.250 kg.

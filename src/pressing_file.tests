@@ -15,7 +15,7 @@ test "a file has a tank and deliveries, in any order" {
     "\u{feff}tank,70 kg,\r\n,,\r\n\"Maria\",412.5 kg,18.2%\r\n",
     "tank, 70 kg\n# An old Mac's line ending\rMaria, 412.5 kg, 18.2%",
   )
-  expect parse(text) == Pressing { tank: 70_000, deliveries: [maria] }
+  expect parse(text) == Pressing { tank: 70_000, deliveries: [maria], warnings: [] }
 }
 
 test "a name in quotes may have a comma" {
@@ -100,7 +100,8 @@ test "every delivery is read as it was meant, however the file is written" (file
     oil: load.oil,
   })
 
-  expect parse(file.text()) == Pressing { tank: file.tank, deliveries }
+  read = parse(file.text())
+  expect read.tank == file.tank and read.deliveries == deliveries
 }
 
 type UnusualBreak = Int where 0 <= it < 5
@@ -117,5 +118,7 @@ test "a file that's accepted means the same to an editor that breaks more lines"
 
   as_shown = "{before}\n{after}"
   expect problems_in(as_shown) == []
-  expect parse(as_shown) == read
+  shown = parse(as_shown)
+  expect shown.tank == read.tank and shown.deliveries == read.deliveries
+  expect shown.warnings.map(warning => warning.doubt) == read.warnings.map(warning => warning.doubt)
 }
