@@ -135,6 +135,19 @@ test "exactly 5% or 40% gets no warning, and anything beyond does" with scenario
   })
 }
 
+fn skipped_delivery(line_number: Int) -> Text {
+  "oilshare: warning: line {line_number}: this comment reads like a delivery, "
+    + "so check that it's meant to get no oil\n"
+}
+
+test "a comment that reads like a delivery is skipped, with a warning" with scenarios {
+  with_tool(() => {
+    result = run_on("tank, 90 kg\n# 12, 250 kg, 18%\nBo, 250 kg, 18%\n")
+    expect result.exit_code == 0 and result.stderr == skipped_delivery(2)
+    expect shares_in(result) == ["Bo 90000", "Total 90000"]
+  })
+}
+
 test "a missing file or a wrong command line exits with 2" with scenarios {
   with_tool(() => {
     expect run_command("x")
