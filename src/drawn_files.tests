@@ -61,11 +61,24 @@ pub table Filler | text: Str {
   empty_cells    | ", ,,"
   bare_hash      | "#"
   remark         | "  # Luca's \"late, so ring him"
-  old_delivery   | "# De Luca, 5 kg, 9%"
   old_tank       | "#\ttank, 5 kg"
 }
 
-pub type Content = load(Load) | filler(Filler, Margins)
+// What a comment says. Only the first would be a delivery without its #.
+pub type Note = delivery(Load) | bad_line(BadLine) | struck_out_twice(Load)
+pub data Comment { note: Note, has_wide_gap: Bool, margins: Margins }
+
+fn Comment.text(self) -> Text {
+  said = match @note {
+    :delivery(load) => load.style.line(load.cells())
+    :bad_line(bad) => bad.text()
+    :struck_out_twice(load) => "# {load.style.line(load.cells())}"
+  }
+
+  @margins.around(if @has_wide_gap { "#\t {said}" } else { "# {said}" })
+}
+
+pub type Content = load(Load) | filler(Filler, Margins) | comment(Comment)
 
 pub table Ending | text: Str {
   lf             | "\n"
@@ -142,6 +155,7 @@ pub fn File.lines(self) -> List<Text> {
   var lines = @contents.map(content => match content {
     :load(load) => load.style.line(load.cells())
     :filler(filler, margins) => margins.around(filler.text)
+    :comment(comment) => comment.text()
   })
 
   word = @tank_style.name(if @tank_style.in_capitals { "TANK" } else { "tank" })

@@ -220,6 +220,10 @@ fn model_warnings(file: File) -> Text {
       percent = "{load.oil / 10_000}.{(load.oil % 10_000).zero_pad(4)}".without_trailing_zeros()
       warnings.add(unlikely_test(file.line_number(at), percent))
     }
+
+    if content is :comment(comment) and comment.note is :delivery(_) {
+      warnings.add(skipped_delivery(file.line_number(at)))
+    }
   }
 
   if file.tank > file.loads().sum(load => Int(load.grams)) {
