@@ -1,9 +1,9 @@
 # Notes
 
 ## Open questions
-- **Should a comment that reads like a delivery get a warning, or be refused?** Here
-  "# 12, 5 kg, 9%" is skipped without a word. That lets the operator strike out a delivery, but if
-  "# 12" is a member's number, that member's oil goes to the others.
+- **Should a comment get a warning if it would be a delivery but for a mistake?** Here it gets none,
+  since it wouldn't be accepted as one. So "# 12, 1.250 kg, 18%", or "# 12, 250 kg" with no test
+  yet, is skipped without a word, and if "# 12" is a member's number, their oil goes to the others.
 - **Should one missing test hold up the whole pressing?** It does here. Any stand-in, such as zero
   or the average, would move oil between growers without their agreement.
 - **Is it fair that a tie always goes to the earlier name?** It's repeatable and anyone can check
@@ -32,6 +32,7 @@
 - A grower whose claims come to nothing, at 0% or 0 kg, is still listed, with 0 g. An empty tank
   gives everyone 0 g.
 - If nobody claims any oil, the file is refused, even if the tank is empty.
+- A comment that reads like a delivery gets no second warning for an unlikely test result.
 - A statement that can't be written isn't followed by any warnings.
 - Two identical lines are two deliveries.
 - No grower can be called "tank", or have a name that begins with `#` or has a control character.

@@ -13,7 +13,7 @@ pub data Pressing { tank: Grams, deliveries: List<Delivery>, warnings: List<Warn
 
 // A line that's allowed, but may well be a slip.
 pub data Warning { line_number: Int, doubt: Doubt }
-pub type Doubt = unlikely_test(PartsPerMillion)
+pub type Doubt = unlikely_test(PartsPerMillion) | delivery_in_comment
 
 pub fn Warning.message(self) -> Text {
   advice = match @doubt {
@@ -21,6 +21,8 @@ pub fn Warning.message(self) -> Text {
       percent = decimal.text(oil, 4).without_trailing_zeros()
       "the test result {percent}% is unlikely, so check its digits: most are from 5% to 40%"
     }
+    :delivery_in_comment =>
+      "this comment reads like a delivery, so check that it's meant to get no oil"
   }
 
   "line {@line_number}: {advice}"
@@ -53,31 +55,37 @@ fn is_unusual_line_break(c: Char) -> Bool {
   c is '\u{b}' | '\u{c}' | '\u{85}' | '\u{2028}' | '\u{2029}'
 }
 
-// Returns no cells for a comment or a blank line.
-fn split_cells(line: Str) -> List<Text> {
+// A comment holds what follows its #. A blank line has no cells.
+type Row = comment(Text) | cells(List<Text>)
+
+fn split_line(line: Str) -> Row {
   // This drops a byte order mark too, which sorting or joining files can leave on any line.
   written = unicode.trim_where(line, c => c.is_space() or unicode.is_default_ignorable(c))
   if written.chars.any(c => is_unusual_line_break(c)) { fail LayoutMistake.break_in_line }
-  if unicode.words(written).first() == "#" { return [] }
+  if unicode.words(written).first() == "#" { return :comment(written.trim_prefix("#")) }
 
   strict = csv.repair(written, ',', csv.Leniency { quotes: :allow_bare, trim_around_quotes: true })
   var rows = csv.rows(strict, ',') catch _ { fail LayoutMistake.bad_quotes }
-  var row = rows.pop() else return []
+  var row = rows.pop() else return :cells([])
 
   // A spreadsheet pads its short rows with empty cells.
   while row.last() is some(cell) and unicode.trim(cell).is_empty() { _ = row.pop() }
-  row
+  :cells(row)
 }
 
 // What a line says, taken by itself. The bad ones hold what's wrong with them.
-type Line = comment_or_blank | delivery(Delivery) | tank(Grams) | bad_tank(Text) | bad(Text)
+type Line = blank | comment(Text) | delivery(Delivery) | tank(Grams) | bad_tank(Text) | bad(Text)
 
 fn Line.is_about_tank(self) -> Bool { self is :tank(_) | :bad_tank(_) }
 
 // A cell that's left off the end of a row is read as an empty one, and so is reported as missing.
 fn read_cells(line: Str) -> Line {
-  row = split_cells(line)
-  name = cells.read_name(row.first() else return :comment_or_blank)
+  row = match split_line(line) {
+    :comment(text) => return :comment(text)
+    :cells(found) => found
+  }
+
+  name = cells.read_name(row.first() else return :blank)
   if name.key.starts_with("#") { fail LayoutMistake.hash_before_name }
   if not line.has(',') { fail LayoutMistake.no_commas }
 
@@ -93,19 +101,21 @@ fn read_cells(line: Str) -> Line {
 }
 
 fn read_line(line: Str) -> Line {
-  // Only a line with no cells is passed over.
-  claim (result is :comment_or_blank) == (split_cells(line) returns row and row.is_empty())
+  // Only a comment or a line with no cells is passed over, and a comment's text is kept.
+  claim (result is :blank) == (split_line(line) returns :cells(row) and row.is_empty())
+  claim (result is :comment(_)) == (split_line(line) returns :comment(_))
+  claim if result is :comment(text) { split_line(line) == :comment(text) }
 
   // Each figure comes from its own cell, and no cell is made up or left unread.
   claim if result is :tank(grams) {
-    split_cells(line) returns row
+    split_line(line) returns :cells(row)
       and row.size == 2
       and cells.read_name(row[0]).key == "tank"
       and grams == cells.read_weight(row[1])
   }
 
   claim if result is :delivery(delivery) {
-    split_cells(line) returns row
+    split_line(line) returns :cells(row)
       and row.size == 3
       and delivery.grower == cells.read_name(row[0]).key
       and delivery.spelling == cells.read_name(row[0]).spelling
@@ -165,14 +175,16 @@ fn find_problems(lines: [Line]) -> List<Text> {
 }
 
 fn Line.doubt(self) -> Doubt? {
-  claim (result is not none)
+  claim (result is some(:unlikely_test(_)))
     == (self is :delivery(delivery) and (delivery.oil < 5 * 10_000 or delivery.oil > 40 * 10_000))
+  claim (result is some(:delivery_in_comment))
+    == (self is :comment(text) and read_line(text) is :delivery(_))
 
-  if self is :delivery(delivery) and delivery.oil is not 50_000..=400_000 {
-    return :unlikely_test(delivery.oil)
+  match self {
+    :delivery(delivery) if delivery.oil is not 50_000..=400_000 => :unlikely_test(delivery.oil)
+    :comment(text) if read_line(text) is :delivery(_) => :delivery_in_comment
+    else => none
   }
-
-  none
 }
 
 fn find_warnings(lines: [Line]) -> List<Warning> {
@@ -228,7 +240,7 @@ pub fn parse(text: Str) -> Pressing {
     match take line {
       :tank(grams) => tank = grams
       :delivery(delivery) => deliveries.push(delivery)
-      :comment_or_blank | :bad_tank(_) | :bad(_) => {}
+      :blank | :comment(_) | :bad_tank(_) | :bad(_) => {}
     }
   }
 
@@ -238,7 +250,7 @@ pub fn parse(text: Str) -> Pressing {
 // A file is never accepted if a tank or a delivery in it has a weight like 1.250 kg.
 pub proof fn two_readings_are_never_divided(text: Str, at: Int) {
   require 0 <= at < written_lines(text).size
-  require split_cells(written_lines(text)[at]) returns row
+  require split_line(written_lines(text)[at]) returns :cells(row)
     and row.size >= 2
     and cells.has_two_readings(row[1])
   claim not (parse(text) returns _)

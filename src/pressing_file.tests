@@ -15,7 +15,11 @@ test "a file has a tank and deliveries, in any order" {
     "\u{feff}tank,70 kg,\r\n,,\r\n\"Maria\",412.5 kg,18.2%\r\n",
     "tank, 70 kg\n# An old Mac's line ending\rMaria, 412.5 kg, 18.2%",
   )
-  expect parse(text) == Pressing { tank: 70_000, deliveries: [maria], warnings: [] }
+
+  // A name may have a quote inside it, so the comment about Luca would pass for a delivery.
+  about_luca = Warning { line_number: 3, doubt: :delivery_in_comment }
+  warnings: List<Warning> = if text.contains("Luca") { [about_luca] } else { [] }
+  expect parse(text) == Pressing { tank: 70_000, deliveries: [maria], warnings }
 }
 
 test "a name in quotes may have a comma" {
