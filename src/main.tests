@@ -148,6 +148,24 @@ test "a comment that reads like a delivery is skipped, with a warning" with scen
   })
 }
 
+test "a spreadsheet's comments are skipped" with scenarios {
+  comments = "\"# Monday, first pressing\",,\r\n#,,\r\n"
+  with_tool(() => {
+    result = run_on("{comments}tank,90 kg,\r\nAna,300 kg,20%\r\nBo,250 kg,16%\r\n")
+    expect result.exit_code == 0 and result.stderr == ""
+    expect shares_in(result) == ["Ana 54000", "Bo 36000", "Total 90000"]
+  })
+}
+
+test "a spreadsheet's row isn't a comment if it has other cells, or no space after its #"
+    with scenarios {
+  row = each(`"# 12",250 kg,18%`, "#12,250 kg,18%", `"# 12",,18%`, "#,250 kg,", `"#12",,`)
+  with_tool(() => {
+    expect run_on("tank,90 kg,\n{row}\nBo,250 kg,18%\n")
+      == refusal(["line 2: a comment needs a space after its #, and a name can't begin with #"])
+  })
+}
+
 test "a missing file or a wrong command line exits with 2" with scenarios {
   with_tool(() => {
     expect run_command("x")
