@@ -65,17 +65,22 @@ pub table Filler | text: Str {
 }
 
 // What a comment says. Only the first would be a delivery without its #.
-pub type Note = delivery(Load) | bad_line(BadLine) | struck_out_twice(Load)
-pub data Comment { note: Note, has_wide_gap: Bool, margins: Margins }
+pub type Note = delivery(Load) | bad_line(BadLine) | struck_out_twice(Load) | other(Filler)
+
+// With a `row_style`, it's the first cell of a row, as a spreadsheet would save it.
+pub data Comment { note: Note, has_wide_gap: Bool, margins: Margins, row_style: Style? }
 
 fn Comment.text(self) -> Text {
   said = match @note {
     :delivery(load) => load.style.line(load.cells())
     :bad_line(bad) => bad.text()
     :struck_out_twice(load) => "# {load.style.line(load.cells())}"
+    :other(filler) => "{filler.text}"
   }
 
-  @margins.around(if @has_wide_gap { "#\t {said}" } else { "# {said}" })
+  gap = if @has_wide_gap { "\t " } else if said.is_empty() { "" } else { " " }
+  typed = @margins.around("#{gap}{said}")
+  if @row_style is some(style) { style.line([typed]) } else { typed }
 }
 
 pub type Content = load(Load) | filler(Filler, Margins) | comment(Comment)
@@ -193,6 +198,7 @@ pub table Slip    | cell: Cell  | written: Str    | report: Str {
   no_name         | :name       | "\u{200b}"      | "the grower's name is missing"
   control_in_name | :name       | "Ana\u{7}"      | "the grower's name has a control character"
   hash_in_name    | :name       | "#12"           | "a comment needs a space after its #"
+  comment_as_name | :name       | "# Rossi, M."   | "a comment needs a space after its #"
   no_weight       | :weight     | ""              | "the weight is missing"
   no_unit         | :weight     | "412"           | `can't read the weight "412"`
   part_of_a_gram  | :weight     | "1.2345 kg"     | `can't read the weight "1.2345 kg"`
