@@ -51,6 +51,8 @@
 - A line ends with LF, CR LF or CR. It's refused if it has any other line break inside it (a
   vertical tab, a form feed, U+0085, U+2028 or U+2029), since an editor may show it as two lines.
 - Only the first mistake on each line is reported.
+- Any kind of space, such as a tab, will do after a comment's `#`. Spaces and invisible characters
+  before the `#` are ignored, inside a spreadsheet's quotes as at the start of a line.
 - Empty cells at the end of a line are ignored, since spreadsheets add them.
 - The statement's "About" column is the only rounded decimal in it, and decides nothing.
 - A name that's over 60 columns wide is printed in full, but its figures aren't lined up.

@@ -157,6 +157,15 @@ test "a spreadsheet's comments are skipped" with scenarios {
   })
 }
 
+test "a spreadsheet's comment gets a warning if its cell reads like a delivery" with scenarios {
+  row = each(`"# 12, 250 kg, 18%",,`, `"# ""Rossi, M."", 250 kg, 18%"`, "# 12,250 kg,18%,,")
+  with_tool(() => {
+    result = run_on("tank,90 kg,\n{row}\nBo,250 kg,18%\n")
+    expect result.exit_code == 0 and result.stderr == skipped_delivery(2)
+    expect shares_in(result) == ["Bo 90000", "Total 90000"]
+  })
+}
+
 test "a spreadsheet's row isn't a comment if it has other cells, or no space after its #"
     with scenarios {
   row = each(`"# 12",250 kg,18%`, "#12,250 kg,18%", `"# 12",,18%`, "#,250 kg,", `"#12",,`)

@@ -55,14 +55,23 @@ fn is_unusual_line_break(c: Char) -> Bool {
   c is '\u{b}' | '\u{c}' | '\u{85}' | '\u{2028}' | '\u{2029}'
 }
 
+// This drops a byte order mark too, which sorting or joining files can leave on any line.
+fn trim_margins(text: Str) -> Str {
+  unicode.trim_where(text, c => c.is_space() or unicode.is_default_ignorable(c))
+}
+
+// Returns what follows the #, if `written` is a # alone or begins with one and a space.
+fn comment_in(written: Str) -> Str? {
+  if unicode.words(written).first() == "#" { written.trim_prefix("#") } else { none }
+}
+
 // A comment holds what follows its #. A blank line has no cells.
 type Row = comment(Text) | cells(List<Text>)
 
 fn split_line(line: Str) -> Row {
-  // This drops a byte order mark too, which sorting or joining files can leave on any line.
-  written = unicode.trim_where(line, c => c.is_space() or unicode.is_default_ignorable(c))
+  written = trim_margins(line)
   if written.chars.any(c => is_unusual_line_break(c)) { fail LayoutMistake.break_in_line }
-  if unicode.words(written).first() == "#" { return :comment(written.trim_prefix("#")) }
+  if comment_in(written) is some(text) { return :comment(text) }
 
   strict = csv.repair(written, ',', csv.Leniency { quotes: :allow_bare, trim_around_quotes: true })
   var rows = csv.rows(strict, ',') catch _ { fail LayoutMistake.bad_quotes }
@@ -70,6 +79,9 @@ fn split_line(line: Str) -> Row {
 
   // A spreadsheet pads its short rows with empty cells.
   while row.last() is some(cell) and unicode.trim(cell).is_empty() { _ = row.pop() }
+
+  // It saves a comment as a row too, in quotes if there's a comma in it.
+  if row is [cell] and comment_in(trim_margins(cell)) is some(text) { return :comment(text) }
   :cells(row)
 }
 
