@@ -4,16 +4,6 @@
 - **Should a comment get a warning if it would be a delivery but for a mistake?** Here it gets none,
   since it wouldn't be accepted as one. So "# 12, 1.250 kg, 18%", or "# 12, 250 kg" with no test
   yet, is skipped without a word, and if "# 12" is a member's number, their oil goes to the others.
-- **Should one missing test hold up the whole pressing?** It does here. Any stand-in, such as zero
-  or the average, would move oil between growers without their agreement.
-- **Is it fair that a tie always goes to the earlier name?** It's repeatable and anyone can check
-  it, and it's worth at most one gram a pressing.
-- **Should near matches, such as "De Luca" and "DeLuca" or "Işık" and "IŞIK", be one grower or get a
-  warning?** Here they're two growers, with no warning. Merging them could give one person's oil to
-  another, while someone who's listed twice gets both shares, each rounded by itself. The same
-  goes for D'Amico and D’Amico, whose apostrophes differ.
-- **Should "Weiß" and "Weiss" be two growers?** Here they're one, since both are WEISS in capitals,
-  and the statement lists only "Weiss". Keeping them apart would also part "Strauß" from "STRAUSS".
 
 ## Rules that must always hold
 1. The shares are whole grams, and add up to exactly what's in the tank.
@@ -41,8 +31,8 @@
 - Names are in Unicode order, ignoring capitals, so "Plot 10" comes before "Plot 2". An accented
   letter comes just after its plain one, so "Álvarez" is between "Azzurra" and "Bruno". A letter
   with a stroke, such as Ø or Ł, comes after Z.
-- Capitals are matched in full, so "Strauß" and "STRAUSS" are one grower. It doesn't matter whether
-  an accent was typed as part of its letter or after it.
+- It doesn't matter whether an accent was typed as part of its letter or after it.
+- D'Amico and D’Amico are two growers, since their apostrophes differ.
 - If a grower's name is spelled in several ways, the statement uses the one that sorts first, which
   favors capitals.
 - A figure with too many decimals is refused and never rounded, unless the extra ones are zeros. A

@@ -65,6 +65,7 @@ test "capitals, extra spaces and invisible characters don't make a new grower" {
 
 test "capitals are matched by Unicode's default rules, and not by Turkish ones" {
   expect read_name("Strauß").key == read_name("STRAUSS").key
+  expect read_name("Weiß").key == read_name("Weiss").key
   expect read_name("Νίκος").key == read_name("ΝΊΚΟΣ").key
   expect read_name("Işık").key != read_name("IŞIK").key
   expect read_name("ipek").key != read_name("İPEK").key
