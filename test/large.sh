@@ -22,6 +22,23 @@ found=$(awk '
 # The same lines in another order, through a pipe.
 sort pressing.txt | "$PROGRAM" - | cmp - statement.txt
 
+# The same lines, each with a struck-out copy in a spreadsheet's row, and so 200,000 warnings.
+awk '{ print; printf "\"# %s\",,\n", $0 }' pressing.txt | "$PROGRAM" - > out 2> err
+cmp out statement.txt
+awk '
+  index($0, "warning: line " (2 * NR + 2) ": this comment") == 0 { is_wrong = 1 }
+  END { exit is_wrong || NR != 200000 }
+' err || { echo "the warnings are wrong"; exit 1; }
+
+# Warnings that can't be written change neither the statement nor the exit code.
+printf 'tank, 9 g\nAna, 5 kg, 81%%\n' > unlikely.txt
+"$PROGRAM" unlikely.txt > out 2>&-
+
+# The warning comes after the statement when both go to one place.
+"$PROGRAM" unlikely.txt > both 2>&1
+sed '$d' both | cmp - out
+tail -n 1 both | grep -qF "warning: line 2"
+
 # One missing test among all those lines stops the division.
 echo "Latecomer, 5 kg" >> pressing.txt
 code=0
