@@ -1,9 +1,8 @@
 # Notes
 
 ## Open questions
-- **Should a comment get a warning if it would be a delivery but for a mistake?** Here it gets none,
-  since it wouldn't be accepted as one. So "# 12, 1.250 kg, 18%", or "# 12, 250 kg" with no test
-  yet, is skipped without a word, and if "# 12" is a member's number, their oil goes to the others.
+- **In what order does part 6 list the growers?** Here it's by name, as in parts 2, 5 and 7. The
+  cases that came with the settlement would also fit part 3's order, largest fraction first.
 
 ## Rules that must always hold
 1. The shares are whole grams, and add up to exactly what's in the tank.
@@ -15,16 +14,32 @@
 6. Nothing is guessed. If a test is missing or impossible, or a line can't be read, nobody gets a
    share until it's mended.
 7. The statement shows the figures that my share really came from.
-8. A file with a delivery or a tank of a weight written like `1.250 kg` is never divided.
+8. A file with a delivery, a taking or a tank of a weight written like `1.250 kg` is never divided.
 9. A warning changes neither the statement nor the exit code.
+10. What's poured and what was taken add up to exactly the tank.
+11. Nobody is poured more than they're due, and the mill goes short before any grower does.
+12. What's still owed, to the growers and the mill, equals what's owed back.
+13. Shuffling the file, or splitting a delivery or a taking into two lines, never changes what
+    anyone is poured, is owed or owes.
+14. Tolls and takings change nothing in parts 1 to 4 of the statement but the last heading, and a
+    file without them gets just those parts.
 
 ## Other rules
 - A grower whose claims come to nothing, at 0% or 0 kg, is still listed, with 0 g. An empty tank
   gives everyone 0 g.
 - If nobody claims any oil, the file is refused, even if the tank is empty.
+- Only a comment that would be accepted as a delivery is warned of. So "# 12, 250 kg" isn't, and nor
+  is a toll or a taking that's struck out.
 - A comment that reads like a delivery gets no second warning for an unlikely test result.
 - A statement that can't be written isn't followed by any warnings.
-- Two identical lines are two deliveries.
+- Two identical lines are two deliveries, or two takings.
+- A grower can be called "Toll", "Took" or "Mill Toll". A `mill toll` line is that grower's if its
+  second cell is `toll` or `took`, or is a weight with another cell after it.
+- A rate that can't be read still counts as the first, so a later one is reported as a second.
+- If a grower's only delivery has a mistake in it, their toll and takings aren't reported as well.
+- Takings are only compared with the tank once nothing else is wrong with the file.
+- Any toll or taking brings parts 5 to 7 with it, even one of 0% or 0 g.
+- Part 5's decimals go by the rates that it shows, so a `mill toll` that nobody pays adds none.
 - No grower can be called "tank", or have a name that begins with `#` or has a control character.
 - Invisible characters are dropped from a name, and from either end of any line. That includes a
   byte order mark, on whichever line it is.
@@ -34,7 +49,7 @@
 - It doesn't matter whether an accent was typed as part of its letter or after it.
 - D'Amico and D’Amico are two growers, since their apostrophes differ.
 - If a grower's name is spelled in several ways, the statement uses the one that sorts first, which
-  favors capitals.
+  favors capitals. Only the spellings on their deliveries count.
 - A figure with too many decimals is refused and never rounded, unless the extra ones are zeros. A
   weight in `g` is refused with any decimals, since "184.000 g" may mean 184000 g.
 - A figure may have a + or an exponent, as in 1.85E+01%.
