@@ -17,11 +17,19 @@ pub fn Delivery.claimed(self) -> Int { @fruit * @oil }
 
 pub type Refusal = too_much_fruit | no_oil_found
 
-// `total` and each share's claim are in micrograms. The shares are in the order in which leftover
-// grams were handed out.
+// `total` is the sum of the shares' claims, which are in micrograms when they come from deliveries.
+// The shares are in the order in which leftover grams were handed out.
 pub type Division { pub readonly total: Int, pub readonly shares: List<Share> }
   claim @total > 0
   claim apportion.are_ranked(@shares)
+
+pub fn Division.new(oil: Grams, claims: [Claim], total: Int) -> Division {
+  proved require total == apportion.total_of(claims), total > 0
+
+  Division { total, shares: apportion.apportion(oil, claims, total) }
+}
+
+pub fn Division.by_name(self) -> List<Share> { @shares.sorted_by(share => share.basis.grower[..]) }
 
 // What one grower's deliveries claim, in the spec's words.
 pub spec fn claim_of(grower: Text, deliveries: [Delivery]) -> Int {
@@ -128,9 +136,10 @@ pub fn divide(tank: Grams, deliveries: [Delivery]) -> Division {
   total = claims.sum(basis => basis.amount)
   if total == 0 { fail Refusal.no_oil_found }
 
-  shares = apportion.apportion(tank, claims, total)
-  proof permutation_distinct(shares.map(share => share.basis), claims, basis => basis.grower)
-  Division { total, shares }
+  division = Division.new(tank, claims, total)
+  spec bases = division.shares.map(share => share.basis)
+  proof permutation_distinct(bases, claims, basis => basis.grower)
+  division
 }
 
 // True if each grower claims the same in both lists, however it's spread over lines.

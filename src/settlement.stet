@@ -1,5 +1,6 @@
-// Settles a division: takes the mill's toll and the oil already taken off each share.
-import ./apportion { Amount }
+// Settles a division: takes the mill's toll and the oil already taken off each share, and says what
+// to pour for whom from what's left in the tank.
+import ./apportion { Amount, Claim }
 import ./pressing { Division, Grams, PartsPerMillion }
 
 // A line of the file that bears on the settlement. Growers are named as in `Delivery.grower`.
@@ -36,10 +37,59 @@ fn gather(terms: [Term]) -> Ledger {
 // Returns an account for each share, in order of name.
 fn open_accounts(division: Division, terms: [Term]) -> List<Account> {
   ledger = gather(terms)
-  division.shares.sorted_by(share => share.basis.grower[..]).map(share => Account {
+  division.by_name().map(share => Account {
     grower: share.basis.grower,
     share: Grams(share.grams()),
     rate: ledger.tolls.get(share.basis.grower) else ledger.mill_toll,
     taken: ledger.takings.get(share.basis.grower) else 0,
   })
+}
+
+// What a grower or the mill is due and is poured, in grams.
+pub data Payout { due: Int, poured: Amount }
+
+pub fn Payout.still_owed(self) -> Int { max(@due - @poured, 0) }
+pub fn Payout.owes_back(self) -> Int { max(-@due, 0) }
+
+// There's a payout for each account, in the same order. `rationing` is the division of what's
+// `left`, if that doesn't cover the growers' dues.
+pub data Settlement {
+  accounts: List<Account>,
+  left: Grams,
+  rationing: Division?,
+  payouts: List<Payout>,
+  mill: Payout,
+}
+
+fn pour(left: Grams, take accounts: List<Account>) -> Settlement {
+  tolls = accounts.sum(account => account.toll())
+
+  // Whoever is due nothing claims nothing, and so gets no part of a division.
+  claims = accounts.map(account => Claim { grower: account.grower, amount: max(account.due(), 0) })
+  needed = claims.sum(basis => basis.amount)
+  if needed <= left {
+    payouts = accounts.map(account => Payout { due: account.due(), poured: max(account.due(), 0) })
+    mill = Payout { due: tolls, poured: left - needed }
+    return Settlement { accounts, left, rationing: none, payouts, mill }
+  }
+
+  rationing = Division.new(left, claims, needed)
+  parts = rationing.by_name()
+  payouts = List.filled_by(accounts.size, at => {
+    Payout { due: accounts[at].due(), poured: Amount(parts[at].grams()) }
+  })
+
+  Settlement { accounts, left, rationing, payouts, mill: Payout { due: tolls, poured: 0 } }
+}
+
+fn Term.taken(self) -> Grams {
+  if self is :taking(_, grams) { grams } else { 0 }
+}
+
+pub data Overdrawn { taken: i128, tank: Grams }
+
+pub fn settle(tank: Grams, division: Division, terms: [Term]) -> Settlement {
+  taken = terms.sum(term => i128(term.taken()))
+  if taken > tank { fail Overdrawn { taken, tank } }
+  pour(Grams(tank - taken), open_accounts(division, terms))
 }

@@ -28,7 +28,7 @@ pub fn write(tank: Grams, deliveries: [Delivery], division: Division) -> Text {
     tank,
     deliveries: deliveries.sorted_by(each => (each.grower[..], each.fruit, each.oil)),
     division,
-    by_name: division.shares.sorted_by(share => share.basis.grower[..]),
+    by_name: division.by_name(),
     spellings: choose_spellings(deliveries),
     claim_format: ColumnFormat.fitting(deliveries.map(delivery => delivery.claimed()), 6),
     common_factor: common_factor(division),
