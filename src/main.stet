@@ -58,7 +58,7 @@ fn run(options: Options) -> Exit {
       any pressing_file.parse(parsed) returned read {
         parsed.bytes == input
           and pressing.divide(read.tank, read.deliveries) returns divided
-          and printed == statement.write(read.tank, read.deliveries, divided).bytes
+          and printed == statement.write(read.tank, read.deliveries, divided, none).bytes
       }
     }
   }
@@ -92,7 +92,7 @@ fn run(options: Options) -> Exit {
   file = pressing_file.parse(text) catch e { return refuse(e.problems) }
   division = pressing.divide(file.tank, file.deliveries) catch e { return refuse([explain(e)]) }
 
-  io.write_stdout(statement.write(file.tank, file.deliveries, division)) catch e {
+  io.write_stdout(statement.write(file.tank, file.deliveries, division, none)) catch e {
     report("the statement is incomplete: {e}")
     return :output_is_lost
   }

@@ -93,3 +93,8 @@ pub fn settle(tank: Grams, division: Division, terms: [Term]) -> Settlement {
   if taken > tank { fail Overdrawn { taken, tank } }
   pour(Grams(tank - taken), open_accounts(division, terms))
 }
+
+// A pressing with no terms has nothing to settle, and its growers take their shares home.
+pub fn settle_if_needed(tank: Grams, division: Division, terms: [Term]) -> Settlement? {
+  if terms.is_empty() { none } else { settle(tank, division, terms) }
+}

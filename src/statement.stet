@@ -4,6 +4,7 @@ import decimal
 import unicode
 import ./apportion { Share }
 import ./pressing { Delivery, Division, Grams }
+import ./settlement { Payout, Settlement }
 
 type Statement {
   tank: Grams,
@@ -23,7 +24,12 @@ spec fn is_common_factor(factor: Int, division: Division) -> Bool {
     and every share in division.shares { share.lost % factor == 0 }
 }
 
-pub fn write(tank: Grams, deliveries: [Delivery], division: Division) -> Text {
+pub fn write(
+  tank: Grams,
+  deliveries: [Delivery],
+  division: Division,
+  settled: Settlement?,
+) -> Text {
   statement = Statement {
     tank,
     deliveries: deliveries.sorted_by(each => (each.grower[..], each.fruit, each.oil)),
@@ -34,13 +40,23 @@ pub fn write(tank: Grams, deliveries: [Delivery], division: Division) -> Text {
     common_factor: common_factor(division),
   }
 
-  [
+  var parts: List<Text> = [
     "Oil in the tank: {tank} g\n",
     statement.claims(),
     statement.exact_shares(),
     statement.leftovers(),
-    statement.final_shares(),
-  ].join("\n")
+  ]
+
+  if settled is some(figures) {
+    parts.push(statement.final_shares("4. Each grower's share is:"))
+    parts.push(statement.dues(figures))
+    parts.push(statement.what_is_left(figures))
+    parts.push(statement.payouts(figures))
+  } else {
+    parts.push(statement.final_shares("4. Each grower takes home:"))
+  }
+
+  parts.join("\n")
 }
 
 // Of a grower's spellings, takes the one that sorts first, and not the one that the file has first.
@@ -67,8 +83,8 @@ fn Statement.name_of(self, grower: Str) -> Text {
 }
 
 // All fractions keep one denominator, so that a reader can compare them.
-fn Statement.fraction_lost(self, share: Share) -> Text {
-  proved require @division.shares.has(share)
+fn fraction_lost(share: Share, division: Division, factor: Int) -> Text {
+  proved require division.shares.has(share), is_common_factor(factor, division)
 
   // What's printed is exactly the fraction that was lost.
   claim if share.lost == 0 {
@@ -76,13 +92,19 @@ fn Statement.fraction_lost(self, share: Share) -> Text {
   } else {
     any above: Int {
       any below: Int {
-        result == "{above}/{below}" and below > 0 and above * @division.total == share.lost * below
+        result == "{above}/{below}" and below > 0 and above * division.total == share.lost * below
       }
     }
   }
 
   if share.lost == 0 { return "0" }
-  "{share.lost / @common_factor}/{@division.total / @common_factor}"
+  "{share.lost / factor}/{division.total / factor}"
+}
+
+// Returns a line to add to a heading, or nothing if no tie decided a gram.
+fn tie_note(division: Division) -> Str {
+  if not apportion.tie_decided_a_gram(division.shares) { return "" }
+  "\n   There was an exact tie for the last gram, settled in order of name."
 }
 
 fn Statement.claims(self) -> Text {
@@ -114,7 +136,7 @@ fn Statement.exact_shares(self) -> Text {
       @name_of(share.basis.grower),
       @claim_format.show(share.basis.amount),
       "{share.rounded_down}",
-      @fraction_lost(share),
+      fraction_lost(share, @division, @common_factor),
     ])
   }
 
@@ -138,27 +160,97 @@ fn Statement.leftovers(self) -> Text {
       share.lost.mul_div(1000, @division.total, :half_up) else panic("it's at most 1000")
     rows.push([
       @name_of(share.basis.grower),
-      @fraction_lost(share),
+      fraction_lost(share, @division, @common_factor),
       decimal.text(thousandths, 3),
       "{Int(share.gets_leftover)}",
     ])
   }
 
-  var heading = "3. That leaves {leftover} g. The largest fractions lost get one gram apiece."
-  if apportion.tie_decided_a_gram(@division.shares) {
-    heading.add("\n   There was an exact tie for the last gram, settled in order of name.")
-  }
-
-  section(heading, rows, total: ["Total", "", "", "{leftover}"])
+  heading = "3. That leaves {leftover} g. The largest fractions lost get one gram apiece."
+  section(heading + tie_note(@division), rows, total: ["Total", "", "", "{leftover}"])
 }
 
-fn Statement.final_shares(self) -> Text {
+fn Statement.final_shares(self, heading: Str) -> Text {
   var rows: Rows = [["Grower", "Share (g)"]]
   for share in @by_name { rows.push([@name_of(share.basis.grower), "{share.grams()}"]) }
-  section("4. Each grower takes home:", rows, total: [
+  section(heading, rows, total: ["Total", "{@by_name.sum(share => share.grams())}"])
+}
+
+fn Statement.dues(self, settled: Settlement) -> Text {
+  accounts = settled.accounts
+  rate = ColumnFormat.fitting(accounts.map(account => Int(account.rate)), 4)
+  var rows: Rows = [["Grower", "Share (g)", "Toll (%)", "Toll (g)", "Taken (g)", "Due (g)"]]
+  for account in accounts {
+    rows.push([
+      @name_of(account.grower),
+      "{account.share}",
+      rate.show(account.rate),
+      "{account.toll()}",
+      "{account.taken}",
+      "{account.due()}",
+    ])
+  }
+
+  heading = "5. The mill's toll, rounded down, and the oil already taken come off each share."
+  section(heading, rows, total: [
     "Total",
-    "{@by_name.sum(share => share.grams())}",
+    "{accounts.sum(account => Int(account.share))}",
+    "",
+    "{accounts.sum(account => account.toll())}",
+    "{accounts.sum(account => Int(account.taken))}",
+    "{accounts.sum(account => account.due())}",
   ])
+}
+
+fn Statement.what_is_left(self, settled: Settlement) -> Text {
+  opening = "6. The {settled.left} g left in the tank"
+  rationing = settled.rationing else return "{opening} covers what the growers are due.\n"
+
+  factor = common_factor(rationing)
+  var rows: Rows = [["Grower", "Due (g)", "Rounded down (g)", "Fraction lost", "Leftover (g)"]]
+  for share in rationing.by_name() {
+    if share.basis.amount == 0 { continue }
+    rows.push([
+      @name_of(share.basis.grower),
+      "{share.basis.amount}",
+      "{share.rounded_down}",
+      fraction_lost(share, rationing, factor),
+      "{Int(share.gets_leftover)}",
+    ])
+  }
+
+  heading = "{opening} doesn't cover what the growers are due.\n"
+    + "   A grower's exact part is {settled.left} g x their due / {rationing.total}, "
+    + "rounded as in 2 and 3.{tie_note(rationing)}"
+  section(heading, rows, total: [
+    "Total",
+    "{rationing.total}",
+    "{rationing.shares.sum(share => Int(share.rounded_down))}",
+    "",
+    "{apportion.leftover_grams(rationing.shares)}",
+  ])
+}
+
+// The mill's row is below the blank line, since a grower could be called The mill too.
+fn Statement.payouts(self, settled: Settlement) -> Text {
+  var rows: Rows = [["Grower", "Pour (g)", "Still owed (g)", "Owes back (g)"]]
+  for at, account in settled.accounts {
+    rows.push(payout_row(@name_of(account.grower), [settled.payouts[at]]))
+  }
+
+  rows.push([])
+  rows.push(payout_row("The mill", [settled.mill]))
+  rows.push(payout_row("Total", settled.payouts + [settled.mill]))
+  "7. Pour from the tank:\n\n{line_up(rows)}"
+}
+
+fn payout_row(name: Str, payouts: [Payout]) -> List<Text> {
+  [
+    name,
+    "{payouts.sum(payout => Int(payout.poured))}",
+    "{payouts.sum(payout => payout.still_owed())}",
+    "{payouts.sum(payout => payout.owes_back())}",
+  ]
 }
 
 type Rows = List<List<Text>>
@@ -181,7 +273,7 @@ fn line_up(take rows: Rows) -> Text {
     }
   }
 
-  aligned = unicode.format_table(rows, [:left, :right, :right, :right])
+  aligned = unicode.format_table(rows, [:left, :right, :right, :right, :right, :right])
   var text = ""
   for at, line in aligned.lines() {
     if wide_names.get(at) is some(name) {

@@ -1,8 +1,9 @@
 import ./pressing_file
+import ./settlement { Term }
 
 fn statement_for(text: Str) -> Text {
   file = pressing_file.parse(text)
-  write(file.tank, file.deliveries, pressing.divide(file.tank, file.deliveries))
+  write(file.tank, file.deliveries, pressing.divide(file.tank, file.deliveries), none)
 }
 
 test "the statement shows each step" {
@@ -211,30 +212,149 @@ fn Paper.check_leftovers(edit self, left: Int, growers: [Figures], fractions: [T
   }
 }
 
-fn Paper.check_final_shares(edit self, tank: Int, left: Int, growers: [Figures]) {
-  var expected: Rows = [["Grower", "Share (g)"]]
-  for at, grower in growers {
-    expected.push([grower.name, "{grower.rounded_down + Int(place_of(at, growers) < left)}"])
-  }
+fn final_grams(left: Int, growers: [Figures]) -> List<Int> {
+  List.filled_by(growers.size, at => growers[at].rounded_down + Int(place_of(at, growers) < left))
+}
 
-  expect @next() == "4. Each grower takes home:"
+fn Paper.check_final_shares(edit self, heading: Str, tank: Int, left: Int, growers: [Figures]) {
+  var expected: Rows = [["Grower", "Share (g)"]]
+  for at, grams in final_grams(left, growers) { expected.push([growers[at].name, "{grams}"]) }
+  expect @next() == heading
   expect @next_rows() == expected
   expect @next_rows() == [["Total", "{tank}"]]
 }
 
-fn check_every_figure(tank: Grams, deliveries: [Delivery]) {
+data Due { name: Text, share: Int, rate: Int, toll: Int, taken: Int, due: Int }
+
+fn due_for(name: Str, share: Int, terms: [Term]) -> Due {
+  var rate = 0, taken = 0
+  for term in terms {
+    if term is :mill_toll(everyones) { rate = everyones }
+  }
+
+  for term in terms {
+    if term is :toll(grower, own) and grower == name.lower_ascii() { rate = own }
+    if term is :taking(grower, grams) and grower == name.lower_ascii() { taken += grams }
+  }
+
+  toll = Int(i128(share) * rate / 100 / 10_000)
+  Due { name, share, rate, toll, taken, due: share - toll - taken }
+}
+
+fn Paper.check_dues(edit self, dues: [Due]) {
+  expect @next()
+    == "5. The mill's toll, rounded down, and the oil already taken come off each share."
+  rows = @next_rows()
+  expect rows[0] == ["Grower", "Share (g)", "Toll (%)", "Toll (g)", "Taken (g)", "Due (g)"]
+  expect rows.size == dues.size + 1
+
+  // Every rate has as many decimals as the one that needs the most.
+  places = [0, 1, 2, 3, 4].first_where(n => dues.all(each => each.rate % 10.pow(4 - n) == 0))
+  for at, due in dues {
+    rate = rows[at + 1][2]
+    expect units(rate, 4) == due.rate and places == (rate.cut('.').1 else "").size
+    expect rows[at + 1] == [due.name, "{due.share}", rate, "{due.toll}", "{due.taken}", "{due.due}"]
+  }
+
+  expect @next_rows() == [
+    [
+      "Total",
+      "{dues.sum(each => each.share)}",
+      "{dues.sum(each => each.toll)}",
+      "{dues.sum(each => each.taken)}",
+      "{dues.sum(each => each.due)}",
+    ],
+  ]
+}
+
+// `waiting` are the growers with a positive due. Returns what each of them is poured.
+fn Paper.check_what_is_left(edit self, oil: Int, waiting: [Due]) -> List<Int> {
+  total = waiting.sum(each => each.due)
+  if oil >= total {
+    expect @next() == "6. The {oil} g left in the tank covers what the growers are due."
+    return waiting.map(each => each.due)
+  }
+
+  parts = waiting.map(each => Figures {
+    name: each.name,
+    claimed: each.due,
+    rounded_down: Int(i128(oil) * each.due / total),
+    lost: Int(i128(oil) * each.due % total),
+  })
+
+  left = oil - parts.sum(each => each.rounded_down)
+  var heading: List<Text> = [
+    "6. The {oil} g left in the tank doesn't cover what the growers are due.",
+    "   A grower's exact part is {oil} g x their due / {total}, rounded as in 2 and 3.",
+  ]
+
+  losses = parts.map(each => each.lost).sorted().reversed()
+  if left > 0 and losses[left - 1] == losses[left] {
+    heading.push("   There was an exact tie for the last gram, settled in order of name.")
+  }
+
+  var factor = total
+  for lost in losses { factor = factor.gcd(lost) }
+  var expected: Rows = [["Grower", "Due (g)", "Rounded down (g)", "Fraction lost", "Leftover (g)"]]
+  for at, each in parts {
+    fraction = if each.lost == 0 { "0" } else { "{each.lost / factor}/{total / factor}" }
+    leftover = if place_of(at, parts) < left { "1" } else { "0" }
+    expected.push([each.name, "{each.claimed}", "{each.rounded_down}", fraction, leftover])
+  }
+
+  expect @next() == heading.join("\n")
+  expect @next_rows() == expected
+  expect @next_rows() == [["Total", "{total}", "{oil - left}", "{left}"]]
+  final_grams(left, parts)
+}
+
+fn Paper.check_settlement(edit self, tank: Int, dues: [Due]) {
+  @check_dues(dues)
+  oil = tank - dues.sum(each => each.taken)
+  var pours = @check_what_is_left(oil, dues.filter(each => each.due > 0))
+  for_mill = oil - pours.sum()
+
+  var expected: Rows = [["Grower", "Pour (g)", "Still owed (g)", "Owes back (g)"]], debts = 0
+  for each in dues {
+    if each.due > 0 {
+      poured = pours.remove(0)
+      expected.push([each.name, "{poured}", "{each.due - poured}", "0"])
+    } else {
+      expected.push([each.name, "0", "0", "{-each.due}"])
+      debts -= each.due
+    }
+  }
+
+  expect @next() == "7. Pour from the tank:"
+  expect @next_rows() == expected
+  expect @next_rows() == [
+    ["The mill", "{for_mill}", "{dues.sum(each => each.toll) - for_mill}", "0"],
+    ["Total", "{oil}", "{debts}", "{debts}"],
+  ]
+}
+
+fn check_every_figure(tank: Grams, deliveries: [Delivery], terms: [Term] = []) {
   total = deliveries.sum(line => line.fruit * line.oil)
   if total == 0 { return }  // Such a pressing is refused, and has no statement.
   growers = figures_for(tank, deliveries, total)
   left = tank - growers.sum(grower => grower.rounded_down)
 
-  printed = write(tank, deliveries, pressing.divide(tank, deliveries))
+  division = pressing.divide(tank, deliveries)
+  printed = write(tank, deliveries, division, settlement.settle_if_needed(tank, division, terms))
   var paper = Paper { paragraphs: printed.split_text("\n\n").map(part => "{part}") }
   expect paper.next() == "Oil in the tank: {tank} g"
   paper.check_deliveries(deliveries, total)
   fractions = paper.check_exact_shares(tank, growers, total)
   paper.check_leftovers(left, growers, fractions, total)
-  paper.check_final_shares(tank, left, growers)
+  if terms.is_empty() {
+    paper.check_final_shares("4. Each grower takes home:", tank, left, growers)
+  } else {
+    paper.check_final_shares("4. Each grower's share is:", tank, left, growers)
+    shares = final_grams(left, growers)
+    dues = List.filled_by(growers.size, at => due_for(growers[at].name, shares[at], terms))
+    paper.check_settlement(tank, dues)
+  }
+
   expect paper.paragraphs.is_empty()
 }
 
@@ -250,6 +370,22 @@ test "every figure is right in every small pressing" {
           oil: 180_000,
         }
       }))
+    }
+  }
+}
+
+// These leave just enough for the dues, a gram more, a gram less and nothing, with many ties.
+test "every figure is right in every small settlement" {
+  rate = each(0, 250_000, 1_000_000)
+  for tank in 0..=9 {
+    for taken in 0..=tank {
+      for digits in 0..27 {
+        deliveries = List.filled_by(4, at => {
+          Delivery { grower: "g{at}", spelling: "G{at}", fruit: 1 + digits / 3.pow(at) % 3, oil: 1 }
+        })
+
+        check_every_figure(tank, deliveries, [:mill_toll(rate), :taking("g1", taken)])
+      }
     }
   }
 }
@@ -273,12 +409,41 @@ test "every figure is right in any pressing" (
   }))
 }
 
+data Customer { fruit: u32, rate: pressing.PartsPerMillion?, takings: List<Grams> }
+
+test "every figure is right in any settlement" (
+  tank: Grams,
+  customers: List<Customer>,
+  mill_toll: pressing.PartsPerMillion?,
+  zeros: Zeros,
+) {
+  var deliveries = List<Delivery>(), terms = List<Term>(), left = Int(tank)
+  for at, customer in customers {
+    grower = "plot {at}"
+    deliveries.push(Delivery { grower, spelling: "Plot {at}", fruit: Int(customer.fruit), oil: 9 })
+    if customer.rate is some(rate) { terms.push(:toll(grower, rate - rate % 10.pow(zeros))) }
+    for wanted in customer.takings {
+      grams = wanted % (left + 1)
+      terms.push(:taking(grower, grams))
+      left -= grams
+    }
+  }
+
+  if mill_toll is some(rate) { terms.push(:mill_toll(rate - rate % 10.pow(zeros))) }
+  check_every_figure(tank, deliveries, terms)
+}
+
 test "every figure is right in the largest pressing" {
-  check_every_figure(each(pressing.max_grams, pressing.max_grams - 1, 1), [
+  tank = each(pressing.max_grams, pressing.max_grams - 1, 1)
+  terms: List<Term> = [:mill_toll(1), :toll("total", 1_000_000), :taking("total", tank / 7)]
+  deliveries = [
     Delivery { grower: "a", spelling: "A", fruit: 4_499_999_999_999, oil: 1_000_000 },
     Delivery { grower: "b", spelling: "B", fruit: 4_500_000_000_000, oil: 999_999 },
     Delivery { grower: "total", spelling: "Total", fruit: 1, oil: 1 },
-  ])
+  ]
+
+  check_every_figure(tank, deliveries)
+  check_every_figure(tank, deliveries, terms)
 }
 
 type NameSize = Int where 1 <= it <= 500
@@ -297,7 +462,8 @@ test "a row is only long if its own name is" (
 
   check_every_figure(tank, deliveries)
   division = pressing.divide(tank, deliveries) catch :no_oil_found { return }
-  for line in write(tank, deliveries, division).lines() {
+  check_every_figure(tank, deliveries, [:taking(deliveries[0].grower, tank / 2)])
+  for line in write(tank, deliveries, division, none).lines() {
     expect line.size - line.count("Q") <= 150
   }
 }
