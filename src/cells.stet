@@ -1,4 +1,4 @@
-// Reads the three kinds of cell in a pressing file: a name, a weight and a test result.
+// Reads the kinds of cell in a pressing file: a name, a weight, a test result and a toll's rate.
 import decimal
 import unicode
 import ./pressing { Grams, PartsPerMillion }
@@ -14,6 +14,9 @@ pub type Mistake =
   | missing_test
   | unreadable_test(Text)
   | impossible_test(Text)
+  | missing_rate
+  | unreadable_rate(Text)
+  | impossible_rate(Text)
 
 pub fn Mistake.message(self) -> Text {
   match self {
@@ -30,6 +33,10 @@ pub fn Mistake.message(self) -> Text {
     :unreadable_test(cell) =>
       "can't read the test result \"{cell}\": write it as in 18.25%, with up to 4 decimals"
     :impossible_test(cell) => "the test result \"{cell}\" is impossible: it must be from 0% to 100%"
+    :missing_rate => "the toll's rate is missing"
+    :unreadable_rate(cell) =>
+      "can't read the rate \"{cell}\": write it as in 12.5%, with up to 4 decimals"
+    :impossible_rate(cell) => "the rate \"{cell}\" is impossible: it must be from 0% to 100%"
   }
 }
 
@@ -88,6 +95,9 @@ pub fn read_weight(cell: Str) -> Grams {
   grams
 }
 
+// True of every weight, even one that can't be read, so long as it has its unit.
+pub fn ends_in_unit(cell: Str) -> Bool { unicode.trim(cell).lower_ascii().ends_with("g") }
+
 // Much of Europe writes 1250 kg as 1.250 kg.
 fn may_separate_thousands(written: Str) -> Bool {
   kilograms = written.strip_suffix("kg") else return false
@@ -140,4 +150,15 @@ pub fn read_test(cell: Str) -> PartsPerMillion {
   percent = written.strip_suffix("%") else fail Mistake.unreadable_test(written)
   parts = decimal.read(unicode.trim(percent), 4) else fail Mistake.unreadable_test(written)
   PartsPerMillion.of(parts) else fail Mistake.impossible_test(written)
+}
+
+// A rate is written just like a test result.
+pub fn read_rate(cell: Str) -> PartsPerMillion {
+  read_test(cell) catch e {
+    match e {
+      :missing_test => fail Mistake.missing_rate
+      :impossible_test(written) => fail Mistake.impossible_rate(written)
+      else => fail Mistake.unreadable_rate(unicode.trim(cell))
+    }
+  }
 }

@@ -58,6 +58,14 @@ test "a test result is never guessed or rounded" {
   expect read_test(each("%", "n/a", "NaN%", "0.18", "18,2%", "18.33333%")) fails :unreadable_test(_)
 }
 
+test "a rate is read like a test result, and its mistakes are its own" {
+  expect read_rate("0%") == 0 and read_rate(" 12.5 % ") == 125_000
+  expect read_rate("100%") == 1_000_000
+  expect read_rate(" ") fails :missing_rate
+  expect read_rate(each("10", "0.1", "5 kg", "1/8", "8.33333%")) fails :unreadable_rate(_)
+  expect read_rate(each("-0.0001%", "100.0001%")) fails :impossible_rate(_)
+}
+
 test "capitals, extra spaces and invisible characters don't make a new grower" {
   other = each("JOSÉ RUIZ", " josé \t ruiz ", "Jose\u{301}\u{a0}Ruiz", "José\u{200b} Ruiz\u{200f}")
   expect read_name(other).key == read_name("José Ruiz").key

@@ -6,6 +6,7 @@ import io
 import system
 import ./pressing
 import ./pressing_file
+import ./settlement
 import ./statement
 
 // Divides the oil from a shared pressing by tested oil content, and prints a statement.
@@ -58,7 +59,8 @@ fn run(options: Options) -> Exit {
       any pressing_file.parse(parsed) returned read {
         parsed.bytes == input
           and pressing.divide(read.tank, read.deliveries) returns divided
-          and printed == statement.write(read.tank, read.deliveries, divided, none).bytes
+          and settlement.settle_if_needed(read.tank, divided, read.terms) returns settled
+          and printed == statement.write(read.tank, read.deliveries, divided, settled).bytes
       }
     }
   }
@@ -73,13 +75,14 @@ fn run(options: Options) -> Exit {
     any pressing_file.parse(_) returned read { warned == read }
   }
 
-  // It only gives up on a file that can't be read or divided.
+  // It only gives up on a file that can't be read, divided or settled.
   claim io.reader_or_stdin failed _ or io.Reader.read_all called
   claim if io.write_stdout never called {
     every io.Reader.read_all(_, _) returned input {
       not (input.utf8() is some(text)
         and pressing_file.parse(text) returns read
-        and pressing.divide(read.tank, read.deliveries) returns _)
+        and pressing.divide(read.tank, read.deliveries) returns divided
+        and settlement.settle_if_needed(read.tank, divided, read.terms) returns _)
     }
   }
 
@@ -91,8 +94,11 @@ fn run(options: Options) -> Exit {
   text = bytes.utf8() else return refuse(["the file isn't UTF-8 text: save it again as UTF-8"])
   file = pressing_file.parse(text) catch e { return refuse(e.problems) }
   division = pressing.divide(file.tank, file.deliveries) catch e { return refuse([explain(e)]) }
+  outcome = settlement.settle_if_needed(file.tank, division, file.terms) catch e {
+    return refuse(["the oil taken adds up to {e.taken} g, more than the tank's {e.tank} g"])
+  }
 
-  io.write_stdout(statement.write(file.tank, file.deliveries, division, none)) catch e {
+  io.write_stdout(statement.write(file.tank, file.deliveries, division, outcome)) catch e {
     report("the statement is incomplete: {e}")
     return :output_is_lost
   }

@@ -175,6 +175,16 @@ test "a spreadsheet's row isn't a comment if it has other cells, or no space aft
   })
 }
 
+test "any rate brings the settlement with it, and is never warned of" with scenarios {
+  (rate, for_mill) = each(("0", 0), ("1", 9), ("100", 900))
+  with_tool(() => {
+    result = run_on("tank, 900 g\nAna, 5 kg, 10%\nmill toll, {rate}%")
+    expect result.exit_code == 0 and result.stderr == ""
+    expect result.stdout.lines()
+      .any(line => { line.words().list().join(" ") == "The mill {for_mill} 0 0" })
+  })
+}
+
 test "a missing file or a wrong command line exits with 2" with scenarios {
   with_tool(() => {
     expect run_command("x")

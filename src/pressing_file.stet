@@ -3,13 +3,20 @@
 //     # A comment
 //     tank, 184.35 kg
 //     Maria Rossi, 412.5 kg, 18.2%
+//     mill toll, 10%
 import csv
 import decimal
 import unicode
 import ./cells
 import ./pressing { Delivery, Grams, PartsPerMillion }
+import ./settlement { Term }
 
-pub data Pressing { tank: Grams, deliveries: List<Delivery>, warnings: List<Warning> }
+pub data Pressing {
+  tank: Grams,
+  deliveries: List<Delivery>,
+  terms: List<Term>,
+  warnings: List<Warning>,
+}
 
 // A line that's allowed, but may well be a slip.
 pub data Warning { line_number: Int, doubt: Doubt }
@@ -38,15 +45,17 @@ type LayoutMistake =
   | break_in_line
   | extra_tank_cells
   | extra_delivery_cells
+  | extra_mill_toll_cells
 
 table explain(mistake: LayoutMistake) -> Str {
-  :no_commas            => "expected cells with commas between them, as in: Maria Rossi, 412.5 kg, 18.2%"
-  :bad_quotes           => "a quote is out of place: put quotes around a whole name, or none"
-  :hash_before_name     => "a comment needs a space after its #, and a name can't begin with #"
-  :break_in_line        => "this line has an unusual line break in it: retype that with Enter"
-  :extra_tank_cells     => "the tank's line takes one weight, as in: tank, 184.35 kg"
-  :extra_delivery_cells =>
+  :no_commas             => "expected cells with commas between them, as in: Maria Rossi, 412.5 kg, 18.2%"
+  :bad_quotes            => "a quote is out of place: put quotes around a whole name, or none"
+  :hash_before_name      => "a comment needs a space after its #, and a name can't begin with #"
+  :break_in_line         => "this line has an unusual line break in it: retype that with Enter"
+  :extra_tank_cells      => "the tank's line takes one weight, as in: tank, 184.35 kg"
+  :extra_delivery_cells  =>
     "too many commas: write decimals with a point, and put quotes around a name that has a comma"
+  :extra_mill_toll_cells => "the mill's toll takes one rate, as in: mill toll, 12.5%"
 }
 
 // Some editors start a new line at these, and others don't, so there's no telling whether what
@@ -85,12 +94,48 @@ fn split_line(line: Str) -> Row {
   :cells(row)
 }
 
-// What a line says, taken by itself. The bad ones hold what's wrong with them.
-type Line = blank | comment(Text) | delivery(Delivery) | tank(Grams) | bad_tank(Text) | bad(Text)
+// What a line sets out to give, whether or not its figures can be read.
+type Subject = tank | delivery | mill_toll
 
-fn Line.is_about_tank(self) -> Bool { self is :tank(_) | :bad_tank(_) }
+// Every weight ends in its unit, so a grower who's called Mill Toll can still deliver.
+fn subject_of(name: Str, row: [Text]) -> Subject {
+  if name == "tank" { return :tank }
+  has_weight = cells.ends_in_unit(row.get(1) else "")
+  if name == "mill toll" and not (has_weight and row.size > 2) { return :mill_toll }
+  :delivery
+}
+
+// What a line says, taken by itself. A bad one holds what's wrong with it, and its subject if
+// that much could be read.
+type Line =
+  | blank
+  | comment(Text)
+  | delivery(Delivery)
+  | tank(Grams)
+  | term(Term)
+  | bad(Subject?, Text)
 
 // A cell that's left off the end of a row is read as an empty one, and so is reported as missing.
+fn read_figures(subject: Subject, take name: cells.Name, row: [Text]) -> Line {
+  (second, third) = (row.get(1) else "", row.get(2) else "")
+  match subject {
+    :tank => {
+      if row.size > 2 { fail LayoutMistake.extra_tank_cells }
+      :tank(cells.read_weight(second))
+    }
+    :delivery => {
+      if row.size > 3 { fail LayoutMistake.extra_delivery_cells }
+      fruit = cells.read_weight(second)
+      oil = cells.read_test(third)
+      :delivery(Delivery { grower: name.key, spelling: name.spelling, fruit, oil })
+    }
+    :mill_toll => {
+      if row.size > 2 { fail LayoutMistake.extra_mill_toll_cells }
+      :term(:mill_toll(cells.read_rate(second)))
+    }
+  }
+}
+
 fn read_cells(line: Str) -> Line {
   row = match split_line(line) {
     :comment(text) => return :comment(text)
@@ -101,15 +146,13 @@ fn read_cells(line: Str) -> Line {
   if name.key.starts_with("#") { fail LayoutMistake.hash_before_name }
   if not line.has(',') { fail LayoutMistake.no_commas }
 
-  if name.key == "tank" {
-    if row.size > 2 { return :bad_tank(explain(:extra_tank_cells)) }
-    return :tank(cells.read_weight(row.get(1) else "") catch e { return :bad_tank(e.message()) })
+  subject = subject_of(name.key, row)
+  read_figures(subject, name, row) catch e {
+    match e {
+      LayoutMistake(mistake) => :bad(subject, explain(mistake))
+      cells.Mistake(mistake) => :bad(subject, mistake.message())
+    }
   }
-
-  if row.size > 3 { fail LayoutMistake.extra_delivery_cells }
-  fruit = cells.read_weight(row.get(1) else "")
-  oil = cells.read_test(row.get(2) else "")
-  :delivery(Delivery { grower: name.key, spelling: name.spelling, fruit, oil })
 }
 
 fn read_line(line: Str) -> Line {
@@ -137,8 +180,8 @@ fn read_line(line: Str) -> Line {
 
   read_cells(line) catch e {
     match e {
-      LayoutMistake(mistake) => :bad(explain(mistake))
-      cells.Mistake(mistake) => :bad(mistake.message())
+      LayoutMistake(mistake) => :bad(none, explain(mistake))
+      cells.Mistake(mistake) => :bad(none, mistake.message())
     }
   }
 }
@@ -156,30 +199,35 @@ fn read_lines(text: Str) -> List<Line> {
   text.replace("\r\n", "\n").replace("\r", "\n").split_text("\n").map(line => read_line(line))
 }
 
+// Returns the line's subject, if a file may have only one line about it.
+fn Line.sole_subject(self) -> Subject? {
+  match self {
+    :tank(_) | :bad(some(:tank), _) => :tank
+    :term(:mill_toll(_)) | :bad(some(:mill_toll), _) => :mill_toll
+    else => none
+  }
+}
+
 // Lists all that's wrong with a file, in the order of its lines.
 fn find_problems(lines: [Line]) -> List<Text> {
   claim result.is_empty() == is_complete(lines)
 
-  var problems = List<Text>(), tank_line: Int? = none
+  var problems = List<Text>(), first_lines = Map<Subject, Int>()
   for at, line in lines {
-    invariant (tank_line is none) == (lines[..at].count(done => done.is_about_tank()) == 0)
-    invariant problems.is_empty()
-      == (lines[..at].count(done => done.is_about_tank()) <= 1
-        and every done in lines[..at] { done is not :bad(_) | :bad_tank(_) })
-
-    if line.is_about_tank() {
-      if tank_line is some(first) {
-        problems.push("line {at + 1}: the tank was already given on line {first}")
+    if line.sole_subject() is some(subject) {
+      if first_lines.get(subject) is some(first) {
+        what = if subject is :tank { "the tank" } else { "this toll" }
+        problems.push("line {at + 1}: {what} was already given on line {first}")
         continue
       }
 
-      tank_line = at + 1
+      first_lines[subject] = at + 1
     }
 
-    if line is :bad(problem) | :bad_tank(problem) { problems.push("line {at + 1}: {problem}") }
+    if line is :bad(_, problem) { problems.push("line {at + 1}: {problem}") }
   }
 
-  if tank_line is none {
+  if not first_lines.has(:tank) {
     problems.push("the tank is missing: add a line such as: tank, 184.35 kg")
   }
 
@@ -221,10 +269,11 @@ fn find_warnings(lines: [Line]) -> List<Warning> {
   warnings
 }
 
-// There's exactly one tank, and no bad line.
+// There's exactly one tank, at most one mill toll, and no bad line.
 spec fn is_complete(lines: [Line]) -> Bool {
   lines.count(line => line is :tank(_)) == 1
-    and every line in lines { line is not :bad(_) | :bad_tank(_) }
+    and lines.count(line => line is :term(:mill_toll(_))) <= 1
+    and every line in lines { line is not :bad(_, _) }
 }
 
 spec fn deliveries_in(lines: [Line]) -> [Delivery] {
@@ -245,18 +294,19 @@ pub fn parse(text: Str) -> Pressing {
 
   warnings = find_warnings(lines)
   spec all = lines
-  var tank: Grams = 0, deliveries = List<Delivery>()
+  var tank: Grams = 0, deliveries = List<Delivery>(), terms = List<Term>()
   for at, line in take lines {
     invariant all[..at].count(done => done is :tank(_)) == 0 or all.has(:tank(tank))
 
     match take line {
       :tank(grams) => tank = grams
       :delivery(delivery) => deliveries.push(delivery)
-      :blank | :comment(_) | :bad_tank(_) | :bad(_) => {}
+      :term(term) => terms.push(term)
+      :blank | :comment(_) | :bad(_, _) => {}
     }
   }
 
-  Pressing { tank, deliveries, warnings }
+  Pressing { tank, deliveries, terms, warnings }
 }
 
 // A file is never accepted if a tank or a delivery in it has a weight like 1.250 kg.

@@ -19,7 +19,7 @@ test "a file has a tank and deliveries, in any order" {
   // A name may have a quote inside it, so the comment about Luca would pass for a delivery.
   about_luca = Warning { line_number: 3, doubt: :delivery_in_comment }
   warnings: List<Warning> = if text.contains("Luca") { [about_luca] } else { [] }
-  expect parse(text) == Pressing { tank: 70_000, deliveries: [maria], warnings }
+  expect parse(text) == Pressing { tank: 70_000, deliveries: [maria], terms: [], warnings }
 }
 
 test "a name in quotes may have a comma" {
@@ -57,6 +57,30 @@ test "a grower called Tank is refused, and isn't taken for the tank" {
   expect problems_in("Tank, 5 kg, 9%") == ["line 1: {explain(:extra_tank_cells)}"]
   expect problems_in("tank, 1 g\nTank, 5 kg, 9%")
     == ["line 2: the tank was already given on line 1"]
+}
+
+test "the mill's toll is matched as a name is" {
+  line = each("mill toll, 12.5%", "MILL \t Toll,12.5 %,,", "\"Mill\u{200b}\u{a0}toll\", 12.5%")
+  expect parse("{line}\ntank, 1 g").terms == [Term.mill_toll(125_000)]
+  expect problems_in("milltoll, 12.5%\ntank, 1 g")[0].starts_with("line 1: can't read the weight")
+}
+
+test "the mill's toll takes one rate, and is given once" {
+  text = "mill toll, 9%\ntank, 1 g\nMill Toll, 9%"
+  expect problems_in(text) == ["line 3: this toll was already given on line 1"]
+  expect problems_in("mill toll,\ntank, 1 g\nmill toll, 9%")
+    == ["line 1: the toll's rate is missing", "line 3: this toll was already given on line 1"]
+  expect problems_in("tank, 1 g\nmill toll, 5 kg")
+    == [`line 2: can't read the rate "5 kg": write it as in 12.5%, with up to 4 decimals`]
+  expect problems_in("tank, 1 g\nmill toll, {each("12,5%", "10%, 5%", ", 5%")}")
+    == ["line 2: {explain(:extra_mill_toll_cells)}"]
+}
+
+test "a grower called Mill Toll can still deliver" {
+  read = parse("tank, 1 g\nMill Toll, 5 KG, 9%\nmill toll, 10%")
+  expect read.deliveries.map(each => each.spelling) == ["Mill Toll"] and read.terms.size == 1
+  expect problems_in("tank, 1 g\nMill Toll, 5 kg, 109%\nmill toll, 10%")
+    == [`line 2: the test result "109%" is impossible: it must be from 0% to 100%`]
 }
 
 test "a decimal comma is never misread" {
