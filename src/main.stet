@@ -15,6 +15,12 @@ import ./statement
 //
 //     tank, 184.35 kg
 //     Maria Rossi, 412.5 kg, 18.2%
+//
+// To be told what to pour for whom, add the mill's toll, a grower's own toll, or oil already taken:
+//
+//     mill toll, 10%
+//     Luca Bianchi, toll, 0%
+//     Maria Rossi, took, 4.58 kg
 data Options {
   file: cli.FileOrDash,  // the pressing file, or - for standard input
 }

@@ -194,6 +194,11 @@ test "a missing file or a wrong command line exits with 2" with scenarios {
   })
 }
 
+test "the help shows the lines for tolls and takings" with scenarios {
+  line = each("mill toll, 10%", "Luca Bianchi, toll, 0%", "Maria Rossi, took, 4.58 kg")
+  with_tool(() => { expect run_command("--help").stdout.contains(line) })
+}
+
 test "a statement that can't be written exits with 3" with scenarios {
   with_tool(() => {
     process = start_command("pressing.txt")

@@ -4,6 +4,8 @@
 //     tank, 184.35 kg
 //     Maria Rossi, 412.5 kg, 18.2%
 //     mill toll, 10%
+//     Maria Rossi, toll, 5%
+//     Maria Rossi, took, 4.58 kg
 import csv
 import decimal
 import unicode
@@ -46,6 +48,8 @@ type LayoutMistake =
   | extra_tank_cells
   | extra_delivery_cells
   | extra_mill_toll_cells
+  | extra_toll_cells
+  | extra_taking_cells
 
 table explain(mistake: LayoutMistake) -> Str {
   :no_commas             => "expected cells with commas between them, as in: Maria Rossi, 412.5 kg, 18.2%"
@@ -56,6 +60,8 @@ table explain(mistake: LayoutMistake) -> Str {
   :extra_delivery_cells  =>
     "too many commas: write decimals with a point, and put quotes around a name that has a comma"
   :extra_mill_toll_cells => "the mill's toll takes one rate, as in: mill toll, 12.5%"
+  :extra_toll_cells      => "a grower's toll takes one rate, as in: Luca Bianchi, toll, 7.5%"
+  :extra_taking_cells    => "a taking has one weight, as in: Maria Rossi, took, 4.58 kg"
 }
 
 // Some editors start a new line at these, and others don't, so there's no telling whether what
@@ -94,15 +100,26 @@ fn split_line(line: Str) -> Row {
   :cells(row)
 }
 
-// What a line sets out to give, whether or not its figures can be read.
-type Subject = tank | delivery | mill_toll
+// What a line sets out to give, whether or not its figures can be read. A Text is a name's key.
+type Subject = tank | delivery(Text) | mill_toll | toll(Text) | taking(Text)
+
+fn is_word(cell: Str, word: Str) -> Bool {
+  name = cells.read_name(cell) catch _ { return false }
+  name.key == word
+}
 
 // Every weight ends in its unit, so a grower who's called Mill Toll can still deliver.
 fn subject_of(name: Str, row: [Text]) -> Subject {
   if name == "tank" { return :tank }
-  has_weight = cells.ends_in_unit(row.get(1) else "")
-  if name == "mill toll" and not (has_weight and row.size > 2) { return :mill_toll }
-  :delivery
+
+  second = row.get(1) else ""
+  if cells.ends_in_unit(second) {
+    return if name == "mill toll" and row.size == 2 { :mill_toll } else { :delivery(name) }
+  }
+
+  if is_word(second, "toll") { return :toll(name) }
+  if is_word(second, "took") { return :taking(name) }
+  if name == "mill toll" { :mill_toll } else { :delivery(name) }
 }
 
 // What a line says, taken by itself. A bad one holds what's wrong with it, and its subject if
@@ -123,7 +140,7 @@ fn read_figures(subject: Subject, take name: cells.Name, row: [Text]) -> Line {
       if row.size > 2 { fail LayoutMistake.extra_tank_cells }
       :tank(cells.read_weight(second))
     }
-    :delivery => {
+    :delivery(_) => {
       if row.size > 3 { fail LayoutMistake.extra_delivery_cells }
       fruit = cells.read_weight(second)
       oil = cells.read_test(third)
@@ -132,6 +149,14 @@ fn read_figures(subject: Subject, take name: cells.Name, row: [Text]) -> Line {
     :mill_toll => {
       if row.size > 2 { fail LayoutMistake.extra_mill_toll_cells }
       :term(:mill_toll(cells.read_rate(second)))
+    }
+    :toll(grower) => {
+      if row.size > 3 { fail LayoutMistake.extra_toll_cells }
+      :term(:toll(grower, cells.read_rate(third)))
+    }
+    :taking(grower) => {
+      if row.size > 3 { fail LayoutMistake.extra_taking_cells }
+      :term(:taking(grower, cells.read_weight(third)))
     }
   }
 }
@@ -204,14 +229,32 @@ fn Line.sole_subject(self) -> Subject? {
   match self {
     :tank(_) | :bad(some(:tank), _) => :tank
     :term(:mill_toll(_)) | :bad(some(:mill_toll), _) => :mill_toll
+    :term(:toll(grower, _)) | :bad(some(:toll(grower)), _) => :toll(grower)
     else => none
   }
+}
+
+// Returns the names that have a toll or a taking, but no delivery. A delivery with a mistake in it
+// will do, since that mistake is the one to mend.
+fn find_strangers(lines: [Line]) -> Set<Text> {
+  var named = Set<Text>()
+  for line in lines {
+    if line is :term(:toll(grower, _) | :taking(grower, _)) { named.add(grower) }
+  }
+
+  for line in lines {
+    if line is :delivery(delivery) { _ = named.swap_remove(delivery.grower) }
+    if line is :bad(some(:delivery(grower)), _) { _ = named.swap_remove(grower) }
+  }
+
+  named
 }
 
 // Lists all that's wrong with a file, in the order of its lines.
 fn find_problems(lines: [Line]) -> List<Text> {
   claim result.is_empty() == is_complete(lines)
 
+  strangers = find_strangers(lines)
   var problems = List<Text>(), first_lines = Map<Subject, Int>()
   for at, line in lines {
     if line.sole_subject() is some(subject) {
@@ -225,6 +268,9 @@ fn find_problems(lines: [Line]) -> List<Text> {
     }
 
     if line is :bad(_, problem) { problems.push("line {at + 1}: {problem}") }
+    if line is :term(:toll(grower, _) | :taking(grower, _)) and strangers.has(grower) {
+      problems.push("line {at + 1}: this name has no delivery, so check its spelling")
+    }
   }
 
   if not first_lines.has(:tank) {
@@ -269,11 +315,20 @@ fn find_warnings(lines: [Line]) -> List<Warning> {
   warnings
 }
 
-// There's exactly one tank, at most one mill toll, and no bad line.
+// There's exactly one tank, no toll is given twice, no line is bad, and whoever has a toll or a
+// taking has a delivery.
 spec fn is_complete(lines: [Line]) -> Bool {
   lines.count(line => line is :tank(_)) == 1
     and lines.count(line => line is :term(:mill_toll(_))) <= 1
+    and every grower: Text {
+      lines.count(line => line is :term(:toll(name, _)) and name == grower) <= 1
+    }
     and every line in lines { line is not :bad(_, _) }
+    and every line in lines {
+      if line is :term(:toll(grower, _) | :taking(grower, _)) {
+        any other in lines { other is :delivery(delivery) and delivery.grower == grower }
+      }
+    }
 }
 
 spec fn deliveries_in(lines: [Line]) -> [Delivery] {

@@ -83,6 +83,61 @@ test "a grower called Mill Toll can still deliver" {
     == [`line 2: the test result "109%" is impossible: it must be from 0% to 100%`]
 }
 
+test "a grower's toll and takings are matched as names are, and may come before the delivery" {
+  text = "ANA , TOOK, 5 g\nana, \u{200b}Toll , 0%,,\ntank, 1 g\nAna, 1 kg, 9%\nAna,\"took\",5 g"
+  expect parse(text).terms == [Term.taking("ana", 5), Term.toll("ana", 0), Term.taking("ana", 5)]
+}
+
+test "a grower can be called by any of the new words" {
+  name = each("toll", "took", "mill toll")
+  read = parse("tank, 1 g\n{name}, 5 kg, 9%\n{name}, toll, 3%\n{name}, took, 1 g\nmill toll, 4%")
+  expect read.deliveries.map(each => each.grower) == [name]
+  expect read.terms == [Term.toll(name, 30_000), Term.taking(name, 1), Term.mill_toll(40_000)]
+}
+
+test "every bad toll or taking is reported with the other mistakes" {
+  text = """
+    Ana, toll
+    Bo, toll, 101%
+    Cy, toll, 7,5%
+    Ana, took,
+    Ana, took, 5%
+    Ana, took, 1.250 kg
+    Ana, took, 4,58 kg
+    Ana, 5 kg, 9%
+    ANA, toll, 5%
+    Anna, took, 1 g
+    Anna, toll, 5%
+    Di, 5 kg
+    """
+  expect problems_in(text) == [
+    "line 1: the toll's rate is missing",
+    `line 2: the rate "101%" is impossible: it must be from 0% to 100%`,
+    "line 3: {explain(:extra_toll_cells)}",
+    "line 4: the weight is missing",
+    `line 5: can't read the weight "5%": write it to the gram, as in 412.5 kg or 412500 g`,
+    `line 6: the weight "1.250 kg" can be read in two ways: write 1250 kg or 1250 g`,
+    "line 7: {explain(:extra_taking_cells)}",
+    "line 9: this toll was already given on line 1",
+    "line 10: this name has no delivery, so check its spelling",
+    "line 11: this name has no delivery, so check its spelling",
+    "line 12: the test result is missing",
+    "the tank is missing: add a line such as: tank, 184.35 kg",
+  ]
+}
+
+test "a bad delivery isn't reported again at its grower's taking, but a struck-out one is" {
+  expect problems_in("tank, 1 g\nAna, 5 kg\nAna, took, 1 g")
+    == ["line 2: the test result is missing"]
+  expect problems_in("tank, 1 g\n# Ana, 5 kg, 9%\nAna, took, 1 g")
+    == ["line 3: this name has no delivery, so check its spelling"]
+}
+
+test "a toll or a taking that's struck out is skipped without a warning" {
+  read = parse("tank, 1 g\nAna, 5 kg, 9%\n# mill toll, 9%\n# Ana, toll, 9%\n# Ana, took, 1 g")
+  expect read.terms.is_empty() and read.warnings.is_empty()
+}
+
 test "a decimal comma is never misread" {
   expect problems_in("tank, 1 g\nAna, 412,5 kg, 18%")
     == ["line 2: {explain(:extra_delivery_cells)}"]
