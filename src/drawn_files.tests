@@ -253,3 +253,62 @@ pub fn BadLine.report(self) -> Text {
     :semicolons => "expected cells with commas between them"
   }
 }
+
+pub data Toll { rate: PartsPerMillion, style: Style }
+
+// `load` picks the delivery whose grower this is, so that every name has one.
+pub data OwnToll { load: u8, toll: Toll }
+pub data Taking { load: u8, wanted: TankGrams, style: Style }
+
+// A file with tolls and takings, and nothing wrong in it.
+pub data SettledFile { file: File, mill_toll: Toll?, tolls: List<OwnToll>, takings: List<Taking> }
+
+pub type Term = mill_toll(Toll) | toll(Grower, Toll) | taking(Grower, Int, Style)
+
+// A grower's second toll is left out, and a taking is cut down to fit in what's left of the tank.
+pub fn SettledFile.terms(self) -> List<Term> {
+  growers = @file.loads().map(load => load.grower)
+  if growers.is_empty() { return [] }
+
+  var terms = List<Term>(), tolled = List<Grower>(), left = Int(@file.tank)
+  if @mill_toll is some(toll) { terms.push(:mill_toll(toll)) }
+  for own in @tolls {
+    grower = growers[Int(own.load) % growers.size]
+    if not tolled.has(grower) { terms.push(:toll(grower, own.toll)) }
+    tolled.push(grower)
+  }
+
+  for taking in @takings {
+    grams = taking.wanted % (left + 1)
+    terms.push(:taking(growers[Int(taking.load) % growers.size], grams, taking.style))
+    left -= grams
+  }
+
+  terms
+}
+
+fn Style.word(self, usual: Str) -> Text {
+  @name(if @in_capitals { usual.upper_ascii() } else { usual })
+}
+
+fn Style.grower(self, grower: Grower) -> Text {
+  @name(if @in_capitals { grower.capitals } else { grower.usual })
+}
+
+pub fn Term.text(self) -> Text {
+  match self {
+    :mill_toll(Toll { rate, style }) =>
+      style.line([style.word("mill toll"), style.percentage(rate)])
+    :toll(grower, Toll { rate, style }) =>
+      style.line([style.grower(grower), style.word("toll"), style.percentage(rate)])
+    :taking(grower, grams, style) =>
+      style.line([style.grower(grower), style.word("took"), style.weight(grams)])
+  }
+}
+
+// The terms come last, so that the other lines keep their numbers.
+pub fn File.lines_with(self, terms: [Term]) -> List<Text> {
+  @lines() + terms.map(term => term.text())
+}
+
+pub fn File.text_with(self, terms: [Term]) -> Text { @joined(@lines_with(terms)) }

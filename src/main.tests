@@ -1,7 +1,7 @@
 // These tests run the real main on a simulated machine.
 import random
 import server/scenarios { CommandResult, run_command, start_command, write_file }
-import ./drawn_files { BadLine, Content, File, Grower, Load, Style, Thousands }
+import ./drawn_files { BadLine, Content, File, Grower, Load, SettledFile, Style, Term, Thousands }
 
 fn with_tool(scene: fn()) {
   text = "tank, 900 g\nAna, 5 kg, 10%\nBo, 5 kg, 20%\n"
@@ -359,5 +359,112 @@ test "a tank with a point between thousands is never divided" (file: File, weigh
   with_tool(() => {
     expect run_on(file.joined(lines))
       == refusal(["line {at + 1}: {weight.report(file.tank_style)}"])
+  })
+}
+
+test "tolls and takings leave parts 1 to 4 and the warnings as they were" (drawn: SettledFile)
+    with scenarios {
+  with_tool(() => {
+    plain = run_on(drawn.file.text())
+    settled = run_on(drawn.file.text_with(drawn.terms()))
+    expect settled.exit_code == plain.exit_code and settled.stderr == plain.stderr
+    if plain.exit_code == 0 and not drawn.terms().is_empty() {
+      first_parts = plain.stdout.replace("4. Each grower takes home:", "4. Each grower's share is:")
+      expect settled.stdout.starts_with("{first_parts}\n5. ")
+    } else {
+      expect settled.stdout == plain.stdout
+    }
+  })
+}
+
+// Returns all of the statement from part 5 on.
+fn settlement_in(result: CommandResult) -> Text { result.stdout.cut_text("\n5. ").1 else "" }
+
+test "what's poured and taken is the whole tank, and what's still owed is owed back" (
+  drawn: SettledFile,
+) with scenarios {
+  taken = drawn.terms().sum(term => if term is :taking(_, grams, _) { grams } else { 0 })
+  with_tool(() => {
+    result = run_on(drawn.file.text_with(drawn.terms()))
+    if drawn.terms().is_empty() or model_shares(drawn.file.tank, drawn.file.loads()).is_empty() {
+      return
+    }
+
+    (_, some(last_table)) = result.stdout.cut_text("Owes back (g)\n") else panic("no part 7")
+    var rows = last_table.lines().filter(line => not line.is_blank()).map(line => {
+      line.words().list().last_items(3).map(cell => cell.to_int() else panic("it's not a number"))
+    })
+
+    total = rows.pop() else panic("part 7 has no total")
+    for column in 0..3 { expect rows.sum(row => row[column]) == total[column] }
+    expect total[0] + taken == drawn.file.tank and total[1] == total[2]
+  })
+}
+
+test "a shuffled file gives the same settlement" (drawn: SettledFile, seed: u64) with scenarios {
+  var shuffled = drawn.file.lines_with(drawn.terms()), rng = random.new(seed)
+  rng.shuffle(edit shuffled)
+  with_tool(() => {
+    expect ignoring_line_order(run_on(drawn.file.joined(shuffled)))
+      == ignoring_line_order(run_on(drawn.file.text_with(drawn.terms())))
+  })
+}
+
+test "split deliveries and takings give the same settlement" (drawn: SettledFile, cut: u32)
+    with scenarios {
+  var contents = List<Content>(), terms = List<Term>()
+  for content in drawn.file.contents {
+    if content is :load(whole) {
+      piece = u32(cut % (Int(whole.grams) + 1))
+      contents.insert(0, :load(Load { ..whole, grams: piece }))
+      contents.push(:load(Load { ..whole, grams: whole.grams - piece }))
+    }
+  }
+
+  for term in drawn.terms() {
+    if term is :taking(grower, grams, style) {
+      terms.insert(0, :taking(grower, cut % (grams + 1), style))
+      terms.push(:taking(grower, grams - cut % (grams + 1), style))
+    } else {
+      terms.push(term)
+    }
+  }
+
+  with_tool(() => {
+    expect settlement_in(run_on(File { ..drawn.file, contents }.text_with(terms)))
+      == settlement_in(run_on(drawn.file.text_with(drawn.terms())))
+  })
+}
+
+test "a second toll or a name with no delivery is reported, however it's written" (
+  drawn: SettledFile,
+  style: Style,
+) with scenarios {
+  var terms = drawn.terms(), problems = List<Text>()
+  above = drawn.file.lines().size
+  for at, term in drawn.terms() {
+    match term {
+      :mill_toll(toll) => terms.push(:mill_toll(drawn_files.Toll { ..toll, style }))
+      :toll(grower, toll) => terms.push(:toll(grower, drawn_files.Toll { ..toll, style }))
+      :taking(_, _, _) => continue
+    }
+
+    problems.push("line {above + terms.size}: this toll was already given on line {above + at + 1}")
+  }
+
+  for grower in Grower.all {
+    if drawn.file.loads().any(load => load.grower == grower) { continue }
+    for term in [
+      Term.taking(grower, 0, style),
+      :toll(grower, drawn_files.Toll { rate: 0, style }),
+    ] {
+      terms.push(term)
+      problems.push("line {above + terms.size}: this name has no delivery, so check its spelling")
+    }
+  }
+
+  if problems.is_empty() { return }
+  with_tool(() => {
+    expect run_on(drawn.file.text_with(terms)) == refusal(problems.map(problem => problem[..]))
   })
 }

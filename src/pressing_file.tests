@@ -1,4 +1,4 @@
-import ./drawn_files { File }
+import ./drawn_files { File, SettledFile }
 
 const unusual_breaks: List<Text> = ["\u{b}", "\u{c}", "\u{85}", "\u{2028}", "\u{2029}"]
 
@@ -185,6 +185,17 @@ test "every delivery is read as it was meant, however the file is written" (file
 
   read = parse(file.text())
   expect read.tank == file.tank and read.deliveries == deliveries
+}
+
+test "every toll and taking is read as it was meant, however it's written" (drawn: SettledFile) {
+  terms = drawn.terms().map(term => match term {
+    :mill_toll(toll) => Term.mill_toll(toll.rate)
+    :toll(grower, toll) => Term.toll(grower.key, toll.rate)
+    :taking(grower, grams, _) => Term.taking(grower.key, grams)
+  })
+
+  expect parse(drawn.file.text_with(drawn.terms()))
+    == Pressing { ..parse(drawn.file.text()), terms }
 }
 
 type UnusualBreak = Int where 0 <= it < 5
