@@ -96,7 +96,7 @@ pub fn read_weight(cell: Str) -> Grams {
 }
 
 // True of every weight, even one that can't be read, so long as it has its unit.
-pub fn ends_in_unit(cell: Str) -> Bool { unicode.trim(cell).lower_ascii().ends_with("g") }
+pub fn ends_in_unit(cell: Str) -> Bool { unicode.trim(cell).bytes.last() is some('g' | 'G') }
 
 // Much of Europe writes 1250 kg as 1.250 kg.
 fn may_separate_thousands(written: Str) -> Bool {

@@ -103,9 +103,9 @@ fn split_line(line: Str) -> Row {
 // What a line sets out to give, whether or not its figures can be read. A Text is a name's key.
 type Subject = tank | delivery(Text) | mill_toll | toll(Text) | taking(Text)
 
-fn is_word(cell: Str, word: Str) -> Bool {
-  name = cells.read_name(cell) catch _ { return false }
-  name.key == word
+fn key_of(cell: Str) -> Text? {
+  name = cells.read_name(cell) catch _ { return none }
+  name.key
 }
 
 // Every weight ends in its unit, so a grower who's called Mill Toll can still deliver.
@@ -117,8 +117,9 @@ fn subject_of(name: Str, row: [Text]) -> Subject {
     return if name == "mill toll" and row.size == 2 { :mill_toll } else { :delivery(name) }
   }
 
-  if is_word(second, "toll") { return :toll(name) }
-  if is_word(second, "took") { return :taking(name) }
+  word = key_of(second)
+  if word == "toll" { return :toll(name) }
+  if word == "took" { return :taking(name) }
   if name == "mill toll" { :mill_toll } else { :delivery(name) }
 }
 
