@@ -96,7 +96,11 @@ pub fn read_weight(cell: Str) -> Grams {
 }
 
 // True of every weight, even one that can't be read, so long as it has its unit.
-pub fn ends_in_unit(cell: Str) -> Bool { unicode.trim(cell).bytes.last() is some('g' | 'G') }
+pub fn ends_in_unit(cell: Str) -> Bool {
+  claim if has_two_readings(cell) or read_weight(cell) returns _ { result }
+
+  unicode.trim(cell).bytes.last() is some('g' | 'G')
+}
 
 // Much of Europe writes 1250 kg as 1.250 kg.
 fn may_separate_thousands(written: Str) -> Bool {
@@ -154,6 +158,10 @@ pub fn read_test(cell: Str) -> PartsPerMillion {
 
 // A rate is written just like a test result.
 pub fn read_rate(cell: Str) -> PartsPerMillion {
+  claim succeeds == (read_test(cell) returns _)
+  claim if succeeds { result == read_test(cell) }
+  claim if ends_in_unit(cell) { fails }
+
   read_test(cell) catch e {
     match e {
       :missing_test => fail Mistake.missing_rate

@@ -44,6 +44,8 @@ fn explain(refusal: pressing.Refusal) -> Text {
 fn report(message: Str) { Log.line("oilshare: {system.unquoted_line(message)}") }
 
 fn refuse(problems: [Text]) -> Exit {
+  claim result is :bad_pressing
+
   for problem in problems { report(problem) }
   report("nothing was divided")
   :bad_pressing

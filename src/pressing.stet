@@ -29,7 +29,12 @@ pub fn Division.new(oil: Grams, claims: [Claim], total: Int) -> Division {
   Division { total, shares: apportion.apportion(oil, claims, total) }
 }
 
-pub fn Division.by_name(self) -> List<Share> { @shares.sorted_by(share => share.basis.grower[..]) }
+pub fn Division.by_name(self) -> List<Share> {
+  claim is_permutation(result, @shares)
+  claim result.sorted((a, b) => a.basis.grower < b.basis.grower)
+
+  @shares.sorted_by(share => share.basis.grower[..])
+}
 
 // What one grower's deliveries claim, in the spec's words.
 pub spec fn claim_of(grower: Text, deliveries: [Delivery]) -> Int {

@@ -204,6 +204,27 @@ fn read_line(line: Str) -> Line {
       and delivery.oil == cells.read_test(row[2])
   }
 
+  claim if result is :term(term) {
+    split_line(line) returns :cells(row) and match term {
+      :mill_toll(rate) => row.size == 2
+        and cells.read_name(row[0]).key == "mill toll"
+        and rate == cells.read_rate(row[1])
+      :toll(grower, rate) => row.size == 3
+        and grower == cells.read_name(row[0]).key
+        and cells.read_name(row[1]).key == "toll"
+        and rate == cells.read_rate(row[2])
+      :taking(grower, grams) => row.size == 3
+        and grower == cells.read_name(row[0]).key
+        and cells.read_name(row[1]).key == "took"
+        and grams == cells.read_weight(row[2])
+    }
+  }
+
+  // A line with a weight in its second cell is never taken for a toll or a taking.
+  claim if result is :term(_) {
+    split_line(line) returns :cells(row) and row.size >= 2 and not cells.ends_in_unit(row[1])
+  }
+
   read_cells(line) catch e {
     match e {
       LayoutMistake(mistake) => :bad(none, explain(mistake))
@@ -235,15 +256,38 @@ fn Line.sole_subject(self) -> Subject? {
   }
 }
 
+spec fn has_terms(name: Text, lines: [Line]) -> Bool {
+  any line in lines {
+    line is :term(:toll(grower, _) | :taking(grower, _)) and grower == name
+  }
+}
+
+spec fn tried_to_deliver(name: Text, lines: [Line]) -> Bool {
+  any line in lines {
+    (line is :delivery(delivery) and delivery.grower == name)
+      or (line is :bad(some(:delivery(grower)), _) and grower == name)
+  }
+}
+
 // Returns the names that have a toll or a taking, but no delivery. A delivery with a mistake in it
 // will do, since that mistake is the one to mend.
 fn find_strangers(lines: [Line]) -> Set<Text> {
+  claim every name: Text {
+    result.has(name) == (has_terms(name, lines) and not tried_to_deliver(name, lines))
+  }
+
   var named = Set<Text>()
-  for line in lines {
+  for at, line in lines {
+    invariant every name: Text { named.has(name) == has_terms(name, lines[..at]) }
+
     if line is :term(:toll(grower, _) | :taking(grower, _)) { named.add(grower) }
   }
 
-  for line in lines {
+  for at, line in lines {
+    invariant every name: Text {
+      named.has(name) == (has_terms(name, lines) and not tried_to_deliver(name, lines[..at]))
+    }
+
     if line is :delivery(delivery) { _ = named.swap_remove(delivery.grower) }
     if line is :bad(some(:delivery(grower)), _) { _ = named.swap_remove(grower) }
   }
@@ -258,6 +302,12 @@ fn find_problems(lines: [Line]) -> List<Text> {
   strangers = find_strangers(lines)
   var problems = List<Text>(), first_lines = Map<Subject, Int>()
   for at, line in lines {
+    invariant every subject: Subject {
+      first_lines.has(subject) == (lines_about(subject, lines[..at]) > 0)
+    }
+
+    invariant problems.is_empty() == has_no_problems(lines[..at], strangers)
+
     if line.sole_subject() is some(subject) {
       if first_lines.get(subject) is some(first) {
         what = if subject is :tank { "the tank" } else { "this toll" }
@@ -274,11 +324,44 @@ fn find_problems(lines: [Line]) -> List<Text> {
     }
   }
 
+  proof complete_without_problems(lines, strangers)
   if not first_lines.has(:tank) {
     problems.push("the tank is missing: add a line such as: tank, 184.35 kg")
   }
 
   problems
+}
+
+spec fn lines_about(subject: Subject, lines: [Line]) -> Int {
+  lines.count(line => line.sole_subject() == subject)
+}
+
+spec fn has_no_problems(lines: [Line], strangers: Set<Text>) -> Bool {
+  every subject: Subject { lines_about(subject, lines) <= 1 } and every line in lines {
+    line is not :bad(_, _)
+      and not (line is :term(:toll(grower, _) | :taking(grower, _)) and strangers.has(grower))
+  }
+}
+
+proof fn complete_without_problems(lines: [Line], strangers: Set<Text>) {
+  require every name: Text {
+    strangers.has(name) == (has_terms(name, lines) and not tried_to_deliver(name, lines))
+  }
+
+  claim is_complete(lines) == (has_no_problems(lines, strangers) and lines_about(:tank, lines) > 0)
+
+  if lines.all(line => line is not :bad(_, _)) {
+    prove lines_about(:tank, lines) == lines.count(line => line is :tank(_))
+    prove lines_about(:mill_toll, lines) == lines.count(line => line is :term(:mill_toll(_)))
+    prove every grower: Text {
+      lines_about(:toll(grower), lines)
+        == lines.count(line => line is :term(:toll(name, _)) and name == grower)
+    }
+
+    prove every subject: Subject {
+      if subject is :delivery(_) | :taking(_) { lines_about(subject, lines) == 0 }
+    }
+  }
 }
 
 fn Line.doubt(self) -> Doubt? {
@@ -336,13 +419,27 @@ spec fn deliveries_in(lines: [Line]) -> [Delivery] {
   lines.filter_map(line => if line is :delivery(delivery) { some(delivery) } else { none })
 }
 
+spec fn terms_in(lines: [Line]) -> [Term] {
+  lines.filter_map(line => if line is :term(term) { some(term) } else { none })
+}
+
 pub fn parse(text: Str) -> Pressing {
   claim succeeds == is_complete(read_lines(text))
 
-  // No delivery is dropped, repeated or altered.
+  // No delivery, toll or taking is dropped, repeated or altered.
   claim if succeeds { result.deliveries == deliveries_in(read_lines(text)) }
+  claim if succeeds { result.terms == terms_in(read_lines(text)) }
   claim if succeeds { read_lines(text).has(:tank(result.tank)) }
   claim if succeeds { result.warnings == find_warnings(read_lines(text)) }
+
+  // Whoever has a toll or a taking has a delivery.
+  claim if succeeds {
+    every term in result.terms {
+      if term is :toll(grower, _) | :taking(grower, _) {
+        pressing.has_delivered(grower, result.deliveries)
+      }
+    }
+  }
 
   lines = read_lines(text)
   problems = find_problems(lines)
@@ -350,6 +447,7 @@ pub fn parse(text: Str) -> Pressing {
 
   warnings = find_warnings(lines)
   spec all = lines
+  proof terms_have_deliveries(all)
   var tank: Grams = 0, deliveries = List<Delivery>(), terms = List<Term>()
   for at, line in take lines {
     invariant all[..at].count(done => done is :tank(_)) == 0 or all.has(:tank(tank))
@@ -365,12 +463,12 @@ pub fn parse(text: Str) -> Pressing {
   Pressing { tank, deliveries, terms, warnings }
 }
 
-// A file is never accepted if a tank or a delivery in it has a weight like 1.250 kg.
+// A file is never accepted if a tank, a delivery or a taking in it has a weight like 1.250 kg.
 pub proof fn two_readings_are_never_divided(text: Str, at: Int) {
   require 0 <= at < written_lines(text).size
   require split_line(written_lines(text)[at]) returns :cells(row)
-    and row.size >= 2
-    and cells.has_two_readings(row[1])
+    and ((row.size >= 2 and cells.has_two_readings(row[1]))
+      or (row.size >= 3 and key_of(row[1]) == "took" and cells.has_two_readings(row[2])))
   claim not (parse(text) returns _)
 }
 
@@ -421,4 +519,18 @@ proof fn one_delivery_per_line(lines: [Line], delivery: Delivery) {
   claim deliveries_in(lines).count_of(delivery) == lines.count_of(:delivery(delivery))
 
   if not lines.is_empty() { one_delivery_per_line(lines[..lines.size - 1], delivery) }
+}
+
+proof fn terms_have_deliveries(lines: [Line]) {
+  require is_complete(lines)
+  claim every term in terms_in(lines) {
+    if term is :toll(grower, _) | :taking(grower, _) {
+      pressing.has_delivered(grower, deliveries_in(lines))
+    }
+  }
+
+  prove every term in terms_in(lines) { lines.has(:term(term)) }
+  prove every line in lines {
+    if line is :delivery(delivery) { deliveries_in(lines).has(delivery) }
+  }
 }

@@ -9,10 +9,60 @@ pub type Term = mill_toll(PartsPerMillion) | toll(Text, PartsPerMillion) | takin
 // What comes off one grower's share, in grams.
 pub data Account { grower: Text, share: Grams, rate: PartsPerMillion, taken: Grams }
 
-pub fn Account.toll(self) -> Int { @share * @rate / 1_000_000 }
+pub fn Account.toll(self) -> Int {
+  // It's the share times the rate, rounded down, and so never more than the share.
+  claim result * 1_000_000 <= @share * @rate < (result + 1) * 1_000_000
+  claim 0 <= result <= @share
+
+  @share * @rate / 1_000_000
+}
 
 // This is negative if the grower has taken too much.
-pub fn Account.due(self) -> Int { @share - @toll() - @taken }
+pub fn Account.due(self) -> Int {
+  claim result + @toll() + @taken == @share
+
+  @share - @toll() - @taken
+}
+
+pub spec fn taken_by(grower: Text, terms: [Term]) -> Int {
+  terms.sum(term => if term is :taking(name, grams) and name == grower { grams } else { 0 })
+}
+
+pub spec fn all_taken(terms: [Term]) -> Int {
+  terms.sum(term => if term is :taking(_, grams) { grams } else { 0 })
+}
+
+// A grower pays their own rate, or else the mill's, or else nothing.
+pub spec fn is_rate_for(rate: PartsPerMillion, grower: Text, terms: [Term]) -> Bool {
+  if terms.any(term => term is :toll(name, _) and name == grower) {
+    terms.has(:toll(grower, rate))
+  } else if terms.any(term => term is :mill_toll(_)) {
+    terms.has(:mill_toll(rate))
+  } else {
+    rate == 0
+  }
+}
+
+// Each share has one account, in order of name, with that grower's own rate and takings.
+pub spec fn are_accounts_for(accounts: [Account], division: Division, terms: [Term]) -> Bool {
+  accounts.size == division.by_name().size and every at, account in accounts {
+    account.grower == division.by_name()[at].basis.grower
+      and account.share == division.by_name()[at].grams()
+      and is_rate_for(account.rate, account.grower, terms)
+      and account.taken == taken_by(account.grower, terms)
+  }
+}
+
+// The division is of this tank, and has one share for each name, including all who took oil.
+pub spec fn can_settle(tank: Grams, division: Division, terms: [Term]) -> Bool {
+  division.shares.sum(share => share.grams()) == tank
+    and division.shares.all_distinct(share => share.basis.grower)
+    and every term in terms {
+      if term is :taking(grower, _) {
+        any share in division.shares { share.basis.grower == grower }
+      }
+    }
+}
 
 // The terms, gathered so that a grower's can be looked up.
 type Ledger {
@@ -22,8 +72,31 @@ type Ledger {
 }
 
 fn gather(terms: [Term]) -> Ledger {
+  claim every grower: Text {
+    is_rate_for(result.tolls.get(grower) else result.mill_toll, grower, terms)
+  }
+
+  claim every grower: Text {
+    (result.takings.get(grower) else 0) == taken_by(grower, terms)
+  }
+
   var ledger = Ledger {}
-  for term in terms {
+  for at, term in terms {
+    invariant if terms[..at].any(done => done is :mill_toll(_)) {
+      terms[..at].has(:mill_toll(ledger.mill_toll))
+    } else {
+      ledger.mill_toll == 0
+    }
+
+    invariant every grower: Text {
+      ledger.tolls.has(grower) == terms[..at].any(done => done is :toll(name, _) and name == grower)
+    }
+
+    invariant every grower, rate in ledger.tolls { terms[..at].has(:toll(grower, rate)) }
+    invariant every grower: Text {
+      (ledger.takings.get(grower) else 0) == taken_by(grower, terms[..at])
+    }
+
     match term {
       :mill_toll(rate) => ledger.mill_toll = rate
       :toll(grower, rate) => ledger.tolls[grower] = rate
@@ -36,6 +109,8 @@ fn gather(terms: [Term]) -> Ledger {
 
 // Returns an account for each share, in order of name.
 fn open_accounts(division: Division, terms: [Term]) -> List<Account> {
+  claim are_accounts_for(result, division, terms)
+
   ledger = gather(terms)
   division.by_name().map(share => Account {
     grower: share.basis.grower,
@@ -48,8 +123,17 @@ fn open_accounts(division: Division, terms: [Term]) -> List<Account> {
 // What a grower or the mill is due and is poured, in grams.
 pub data Payout { due: Int, poured: Amount }
 
-pub fn Payout.still_owed(self) -> Int { max(@due - @poured, 0) }
-pub fn Payout.owes_back(self) -> Int { max(-@due, 0) }
+pub fn Payout.still_owed(self) -> Int {
+  claim result == if @poured < @due { @due - @poured } else { 0 }
+
+  max(@due - @poured, 0)
+}
+
+pub fn Payout.owes_back(self) -> Int {
+  claim result == if @due < 0 { -@due } else { 0 }
+
+  max(-@due, 0)
+}
 
 // There's a payout for each account, in the same order. `rationing` is the division of what's
 // `left`, if that doesn't cover the growers' dues.
@@ -61,7 +145,45 @@ pub data Settlement {
   mill: Payout,
 }
 
+pub spec fn positive_dues(accounts: [Account]) -> Int {
+  accounts.sum(account => max(account.due(), 0))
+}
+
+// The growers are poured their dues and the mill the rest, or else they divide all that's left.
+pub spec fn is_poured_by_the_rules(settled: Settlement) -> Bool {
+  needed = positive_dues(settled.accounts)
+  settled.payouts.size == settled.accounts.size
+    and every at, payout in settled.payouts { payout.due == settled.accounts[at].due() }
+    and settled.mill.due == settled.accounts.sum(account => account.toll())
+    and if settled.rationing is some(rationing) {
+      settled.left < needed and settled.mill.poured == 0 and is_rationed(settled, rationing)
+    } else {
+      settled.mill.poured == settled.left - needed
+        and every payout in settled.payouts { payout.poured == max(payout.due, 0) }
+    }
+}
+
+// What's left is divided by the positive dues, under the same rules as the tank.
+pub spec fn is_rationed(settled: Settlement, rationing: Division) -> Bool {
+  rationing.total == positive_dues(settled.accounts)
+    and apportion.are_rounded_down(rationing.shares, settled.left, rationing.total)
+    and apportion.largest_losses_win(rationing.shares)
+    and rationing.by_name().size == settled.accounts.size
+    and settled.payouts.size == settled.accounts.size
+    and every at, part in rationing.by_name() {
+      part.basis.grower == settled.accounts[at].grower
+        and part.basis.amount == max(settled.accounts[at].due(), 0)
+        and settled.payouts[at].poured == part.grams()
+    }
+}
+
 fn pour(left: Grams, take accounts: List<Account>) -> Settlement {
+  proved require accounts.strictly_sorted((a, b) => a.grower < b.grower)
+  claim result.accounts == old accounts and result.left == left
+  claim is_poured_by_the_rules(result)
+  claim result.payouts.sum(payout => payout.poured) + result.mill.poured == left
+  claim every payout in result.payouts { payout.poured <= max(payout.due, 0) }
+
   tolls = accounts.sum(account => account.toll())
 
   // Whoever is due nothing claims nothing, and so gets no part of a division.
@@ -75,10 +197,18 @@ fn pour(left: Grams, take accounts: List<Account>) -> Settlement {
 
   rationing = Division.new(left, claims, needed)
   parts = rationing.by_name()
+  proof permutation_map(parts, rationing.shares, part => part.basis)
+  proof permutation_sorted(parts.map(part => part.basis), claims, (a, b) => a.grower < b.grower)
+  prove parts.map(part => part.basis) == claims
+  prove every part in parts { part.grams() <= part.basis.amount } by {
+    part_is_within_claim(part.grams(), part.basis.amount, left, needed)
+  }
+
   payouts = List.filled_by(accounts.size, at => {
     Payout { due: accounts[at].due(), poured: Amount(parts[at].grams()) }
   })
 
+  proof sums_agree(payouts, parts, payout => payout.poured, part => part.grams())
   Settlement { accounts, left, rationing, payouts, mill: Payout { due: tolls, poured: 0 } }
 }
 
@@ -89,12 +219,113 @@ fn Term.taken(self) -> Grams {
 pub data Overdrawn { taken: i128, tank: Grams }
 
 pub fn settle(tank: Grams, division: Division, terms: [Term]) -> Settlement {
+  proved require can_settle(tank, division, terms)
+  claim fails == (all_taken(terms) > tank)
+  claim if succeeds { are_accounts_for(result.accounts, division, terms) }
+  claim if succeeds {
+    result.left == tank - all_taken(terms) and is_poured_by_the_rules(result)
+  }
+
+  // What's poured and what was taken add up to the tank.
+  claim if succeeds {
+    result.payouts.sum(payout => payout.poured) + result.mill.poured + all_taken(terms) == tank
+  }
+
+  // Nobody is poured more than they're due.
+  claim if succeeds {
+    every payout in result.payouts { payout.poured <= max(payout.due, 0) }
+  }
+
+  claim if succeeds { result.mill.poured <= result.mill.due }
+
+  // What's still owed is what's owed back.
+  claim if succeeds {
+    result.payouts.sum(payout => payout.still_owed()) + result.mill.still_owed()
+      == result.payouts.sum(payout => payout.owes_back()) + result.mill.owes_back()
+  }
+
+  // The mill gets nothing while a grower is kept waiting.
+  claim if succeeds and result.mill.poured > 0 {
+    every payout in result.payouts { payout.still_owed() == 0 }
+  }
+
   taken = terms.sum(term => i128(term.taken()))
   if taken > tank { fail Overdrawn { taken, tank } }
-  pour(Grams(tank - taken), open_accounts(division, terms))
+  accounts = open_accounts(division, terms)
+  proof accounts_add_up(tank, division, terms, accounts)
+  settled = pour(Grams(tank - taken), accounts)
+  proof debts_balance(settled)
+  settled
 }
 
 // A pressing with no terms has nothing to settle, and its growers take their shares home.
 pub fn settle_if_needed(tank: Grams, division: Division, terms: [Term]) -> Settlement? {
+  proved require can_settle(tank, division, terms)
+  claim fails == (all_taken(terms) > tank)
+  claim if succeeds { (result is none) == terms.is_empty() }
+  claim if succeeds and result is some(settled) { settled == settle(tank, division, terms) }
+
   if terms.is_empty() { none } else { settle(tank, division, terms) }
+}
+
+// Every gram of the tank is in one account's share, and every taking is in one account.
+proof fn accounts_add_up(tank: Grams, division: Division, terms: [Term], accounts: [Account]) {
+  require can_settle(tank, division, terms), are_accounts_for(accounts, division, terms)
+  claim accounts.strictly_sorted((a, b) => a.grower < b.grower)
+  claim accounts.sum(account => account.share) == tank
+  claim accounts.sum(account => account.taken) == all_taken(terms)
+
+  permutation_distinct(division.by_name(), division.shares, share => share.basis.grower)
+  sums_agree(accounts, division.by_name(), account => account.share, share => share.grams())
+  permutation_sum(division.by_name(), division.shares, share => share.grams())
+  takings_add_up(accounts, terms)
+}
+
+proof fn takings_add_up(accounts: [Account], terms: [Term]) {
+  require accounts.all_distinct(account => account.grower)
+  require every term in terms {
+    if term is :taking(grower, _) {
+      any account in accounts { account.grower == grower }
+    }
+  }
+
+  claim accounts.sum(account => taken_by(account.grower, terms)) == all_taken(terms)
+
+  if terms.last() is some(last) {
+    takings_add_up(accounts, terms[..terms.size - 1])
+    if last is :taking(grower, grams) { one_account_has(accounts, grower, grams) }
+  }
+}
+
+proof fn one_account_has(accounts: [Account], grower: Text, grams: Int) {
+  require accounts.all_distinct(account => account.grower)
+  claim accounts.sum(account => if account.grower == grower { grams } else { 0 })
+    == if accounts.any(account => account.grower == grower) { grams } else { 0 }
+}
+
+// A grower's due is what they're poured and still owed, less what they owe back.
+proof fn debts_balance(settled: Settlement) {
+  require is_poured_by_the_rules(settled)
+  require every payout in settled.payouts { payout.poured <= max(payout.due, 0) }
+  claim settled.payouts.sum(payout => payout.poured)
+      + settled.payouts.sum(payout => payout.still_owed())
+      - settled.payouts.sum(payout => payout.owes_back())
+      + settled.mill.due
+    == settled.accounts.sum(account => account.share)
+      - settled.accounts.sum(account => account.taken)
+
+  sums_agree(settled.payouts, settled.accounts, payout => payout.due, account => account.due())
+}
+
+// When there's too little to go round, even a leftover gram takes nobody past their due.
+proof fn part_is_within_claim(part: Int, due: Int, left: Int, needed: Int) {
+  require 0 <= left < needed, due >= 0, part * needed - left * due < needed
+  claim part <= due
+}
+
+proof fn sums_agree<A: Exact, B: Exact>(a: [A], b: [B], f: fn(A) -> Int, g: fn(B) -> Int) {
+  require a.size == b.size, every at in 0..a.size { f(a[at]) == g(b[at]) }
+  claim a.sum(f) == b.sum(g)
+
+  if a.size > 0 { sums_agree(a[..a.size - 1], b[..b.size - 1], f, g) }
 }
