@@ -432,7 +432,8 @@ pub fn parse(text: Str) -> Pressing {
   claim if succeeds { read_lines(text).has(:tank(result.tank)) }
   claim if succeeds { result.warnings == find_warnings(read_lines(text)) }
 
-  // Whoever has a toll or a taking has a delivery.
+  // No toll has two rates, and whoever has a toll or a taking has a delivery.
+  claim if succeeds { settlement.rates_agree(result.terms) }
   claim if succeeds {
     every term in result.terms {
       if term is :toll(grower, _) | :taking(grower, _) {
@@ -448,6 +449,7 @@ pub fn parse(text: Str) -> Pressing {
   warnings = find_warnings(lines)
   spec all = lines
   proof terms_have_deliveries(all)
+  proof tolls_are_given_once(all)
   var tank: Grams = 0, deliveries = List<Delivery>(), terms = List<Term>()
   for at, line in take lines {
     invariant all[..at].count(done => done is :tank(_)) == 0 or all.has(:tank(tank))
@@ -494,6 +496,28 @@ pub proof fn shuffling_lines_changes_nothing(text: Str, shuffled: Str) {
   }
 }
 
+// Nor does it change what anyone is poured, is owed or owes.
+pub proof fn shuffling_lines_settles_the_same(text: Str, shuffled: Str) {
+  require is_permutation(written_lines(text), written_lines(shuffled))
+  require read_lines(shuffled) returns _  // It can't fail, so this only rules out a panic.
+  claim if parse(text) returns first
+      and pressing.divide(first.tank, first.deliveries) returns division
+      and settlement.settle(first.tank, division, first.terms) returns settled {
+    parse(shuffled) returns second
+      and pressing.divide(second.tank, second.deliveries) == division
+      and settlement.settle(second.tank, division, second.terms) == settled
+  }
+
+  shuffling_lines_changes_nothing(text, shuffled)
+  if parse(text) returns first and pressing.divide(first.tank, first.deliveries) returns division {
+    permutation_map(written_lines(text), written_lines(shuffled), line => read_line(line))
+    terms_in_any_order(read_lines(text), read_lines(shuffled))
+    if parse(shuffled) returns second {
+      settlement.shuffling_changes_nothing(first.tank, division, first.terms, second.terms)
+    }
+  }
+}
+
 proof fn lines_in_any_order(a: [Line], b: [Line]) {
   require is_permutation(a, b), is_complete(a)
   claim is_complete(b)
@@ -519,6 +543,46 @@ proof fn one_delivery_per_line(lines: [Line], delivery: Delivery) {
   claim deliveries_in(lines).count_of(delivery) == lines.count_of(:delivery(delivery))
 
   if not lines.is_empty() { one_delivery_per_line(lines[..lines.size - 1], delivery) }
+}
+
+proof fn terms_in_any_order(a: [Line], b: [Line]) {
+  require is_permutation(a, b)
+  claim is_permutation(terms_in(a), terms_in(b))
+
+  prove every term: Term { terms_in(a).count_of(term) == terms_in(b).count_of(term) } by {
+    one_term_per_line(a, term)
+    one_term_per_line(b, term)
+    permutation_count_of(a, b, :term(term))
+  }
+}
+
+proof fn one_term_per_line(lines: [Line], term: Term) {
+  claim terms_in(lines).count_of(term) == lines.count_of(:term(term))
+
+  if not lines.is_empty() { one_term_per_line(lines[..lines.size - 1], term) }
+}
+
+proof fn tolls_are_given_once(lines: [Line]) {
+  require is_complete(lines)
+  claim settlement.rates_agree(terms_in(lines))
+
+  prove every term in terms_in(lines) { lines.has(:term(term)) }
+  prove every one in terms_in(lines) {
+    every other in terms_in(lines) {
+      if one is :toll(grower, _) and other is :toll(name, _) and name == grower { one == other }
+    }
+  } by {
+    if one is :toll(grower, _) { one_toll_for(grower, lines, :term(one), :term(other)) }
+  }
+}
+
+proof fn one_toll_for(grower: Text, lines: [Line], a: Line, b: Line) {
+  require is_complete(lines), lines.has(a), lines.has(b)
+  claim if a is :term(:toll(x, _)) and b is :term(:toll(y, _)) and x == grower and y == grower {
+    a == b
+  }
+
+  prove lines.count(line => line is :term(:toll(name, _)) and name == grower) <= 1
 }
 
 proof fn terms_have_deliveries(lines: [Line]) {

@@ -268,6 +268,92 @@ pub fn settle_if_needed(tank: Grams, division: Division, terms: [Term]) -> Settl
   if terms.is_empty() { none } else { settle(tank, division, terms) }
 }
 
+// Neither the mill's toll nor any grower's is given at two rates.
+pub spec fn rates_agree(terms: [Term]) -> Bool {
+  every one in terms {
+    every other in terms {
+      match one {
+        :mill_toll(_) => if other is :mill_toll(_) { one == other }
+        :toll(grower, _) => if other is :toll(name, _) and name == grower { one == other }
+        :taking(_, _) => true
+      }
+    }
+  }
+}
+
+// True if both lists give the same rates, and each grower took as much in both.
+spec fn have_same_effect(a: [Term], b: [Term]) -> Bool {
+  every term in a { term is :taking(_, _) or b.has(term) }
+    and every term in b { term is :taking(_, _) or a.has(term) }
+    and every grower: Text { taken_by(grower, a) == taken_by(grower, b) }
+    and all_taken(a) == all_taken(b)
+}
+
+proof fn only_effects_matter(tank: Grams, division: Division, a: [Term], b: [Term]) {
+  require can_settle(tank, division, a), can_settle(tank, division, b)
+  require rates_agree(a), have_same_effect(a, b)
+  claim if settle(tank, division, a) returns first { settle(tank, division, b) == first }
+
+  if settle(tank, division, a) returns first {
+    if settle(tank, division, b) returns second {
+      prove every at, account in first.accounts { account.rate == second.accounts[at].rate } by {
+        only_one_rate(account.grower, a, b, account.rate, second.accounts[at].rate)
+      }
+
+      prove first.accounts == second.accounts
+    }
+  }
+}
+
+proof fn only_one_rate(grower: Text, a: [Term], b: [Term], x: PartsPerMillion, y: PartsPerMillion) {
+  require rates_agree(a), have_same_effect(a, b)
+  require is_rate_for(x, grower, a), is_rate_for(y, grower, b)
+  claim x == y
+}
+
+// Shuffling the terms never changes the settlement.
+pub proof fn shuffling_changes_nothing(
+  tank: Grams,
+  division: Division,
+  terms: [Term],
+  shuffled: [Term],
+) {
+  require can_settle(tank, division, terms), rates_agree(terms), is_permutation(terms, shuffled)
+  claim can_settle(tank, division, shuffled)
+  claim if settle(tank, division, terms) returns settled {
+    settle(tank, division, shuffled) == settled
+  }
+
+  only_effects_matter(tank, division, terms, shuffled)
+}
+
+// Splitting a taking into two lines never changes the settlement.
+pub proof fn splitting_changes_nothing(
+  tank: Grams,
+  division: Division,
+  terms: [Term],
+  at: Int,
+  grower: Text,
+  first: Grams,
+  second: Grams,
+  split: [Term],
+) {
+  require can_settle(tank, division, terms), rates_agree(terms), 0 <= at < terms.size
+  require terms[at] is :taking(name, grams) and name == grower and grams == first + second
+  require split == terms[..at] + [:taking(grower, first), :taking(grower, second)] + terms[at + 1..]
+  claim if settle(tank, division, terms) returns settled {
+    settle(tank, division, split) == settled
+  }
+
+  prove terms == terms[..at] + [terms[at]] + terms[at + 1..]
+  prove all_taken(terms) == all_taken(split)
+  prove every name: Text { taken_by(name, terms) == taken_by(name, split) }
+  prove every term in split { term is :taking(_, _) or terms.has(term) }
+  prove every term in terms { term is :taking(_, _) or split.has(term) }
+
+  only_effects_matter(tank, division, terms, split)
+}
+
 // Every gram of the tank is in one account's share, and every taking is in one account.
 proof fn accounts_add_up(tank: Grams, division: Division, terms: [Term], accounts: [Account]) {
   require can_settle(tank, division, terms), are_accounts_for(accounts, division, terms)
