@@ -220,6 +220,18 @@ fn read_line(line: Str) -> Line {
     }
   }
 
+  // A name, a weight and a test result are a delivery, even if the name is Mill Toll.
+  claim if line.has(',')
+      and split_line(line) returns :cells(row)
+      and row.size == 3
+      and cells.read_name(row[0]) returns name
+      and name.key != "tank"
+      and not name.key.starts_with("#")
+      and cells.read_weight(row[1]) returns _
+      and cells.read_test(row[2]) returns _ {
+    result is :delivery(_)
+  }
+
   // A line with a weight in its second cell is never taken for a toll or a taking.
   claim if result is :term(_) {
     split_line(line) returns :cells(row) and row.size >= 2 and not cells.ends_in_unit(row[1])
