@@ -30,6 +30,25 @@ awk '
   END { exit is_wrong || NR != 200000 }
 ' err || { echo "the warnings are wrong"; exit 1; }
 
+# The same pressing with 125,012 tolls and takings. A tenth of the growers took far too much, so
+# what's left has to be divided.
+awk '{ print } END {
+  print "mill toll, 1.2345%"
+  for (i = 0; i < 50021; i += 2) printf "GROWER%d, toll, 0.%04d%%\n", i, i % 9973
+  for (i = 1; i <= 100000; i++) printf "Grower%d, took, 4000001 g\n", i % 5000
+}' pressing.txt > settled.txt
+"$PROGRAM" settled.txt > settlement.txt
+
+# Add up part 7 as well. The takings come to 400000100000 g.
+found=$(awk '
+  /Owes back \(g\)/ { in_payouts = 1; next }
+  in_payouts && /^(Grower|The mill)/ { rows++; poured += $(NF - 2); owed += $(NF - 1); back += $NF }
+  END { printf "%d rows, %.0f g, %s", rows, poured, (owed > 0 && owed == back) ? "even" : "uneven" }
+' settlement.txt)
+[ "$found" = "50022 rows, 1199999900007 g, even" ] || { echo "part 7 is wrong: $found"; exit 1; }
+grep -qF "doesn't cover" settlement.txt
+sort settled.txt | "$PROGRAM" - | cmp - settlement.txt
+
 # Warnings that can't be written change neither the statement nor the exit code.
 printf 'tank, 9 g\nAna, 5 kg, 81%%\n' > unlikely.txt
 "$PROGRAM" unlikely.txt > out 2>&-
