@@ -522,7 +522,6 @@ pub proof fn shuffling_lines_settles_the_same(text: Str, shuffled: Str) {
 
   shuffling_lines_changes_nothing(text, shuffled)
   if parse(text) returns first and pressing.divide(first.tank, first.deliveries) returns division {
-    permutation_map(written_lines(text), written_lines(shuffled), line => read_line(line))
     terms_in_any_order(read_lines(text), read_lines(shuffled))
     if parse(shuffled) returns second {
       settlement.shuffling_changes_nothing(first.tank, division, first.terms, second.terms)
@@ -561,6 +560,7 @@ proof fn terms_in_any_order(a: [Line], b: [Line]) {
   require is_permutation(a, b)
   claim is_permutation(terms_in(a), terms_in(b))
 
+  // Each term occurs as often as its line does, and that's the same in both files.
   prove every term: Term { terms_in(a).count_of(term) == terms_in(b).count_of(term) } by {
     one_term_per_line(a, term)
     one_term_per_line(b, term)
@@ -578,7 +578,6 @@ proof fn tolls_are_given_once(lines: [Line]) {
   require is_complete(lines)
   claim settlement.rates_agree(terms_in(lines))
 
-  prove every term in terms_in(lines) { lines.has(:term(term)) }
   prove every one in terms_in(lines) {
     every other in terms_in(lines) {
       if one is :toll(grower, _) and other is :toll(name, _) and name == grower { one == other }
@@ -603,10 +602,5 @@ proof fn terms_have_deliveries(lines: [Line]) {
     if term is :toll(grower, _) | :taking(grower, _) {
       pressing.has_delivered(grower, deliveries_in(lines))
     }
-  }
-
-  prove every term in terms_in(lines) { lines.has(:term(term)) }
-  prove every line in lines {
-    if line is :delivery(delivery) { deliveries_in(lines).has(delivery) }
   }
 }

@@ -92,11 +92,6 @@ fn gather(terms: [Term]) -> Ledger {
       ledger.tolls.has(grower) == terms[..at].any(done => done is :toll(name, _) and name == grower)
     }
 
-    invariant every grower, rate in ledger.tolls { terms[..at].has(:toll(grower, rate)) }
-    invariant every grower: Text {
-      (ledger.takings.get(grower) else 0) == taken_by(grower, terms[..at])
-    }
-
     match term {
       :mill_toll(rate) => ledger.mill_toll = rate
       :toll(grower, rate) => ledger.tolls[grower] = rate
@@ -197,9 +192,9 @@ fn pour(left: Grams, take accounts: List<Account>) -> Settlement {
 
   rationing = Division.new(left, claims, needed)
   parts = rationing.by_name()
-  proof permutation_map(parts, rationing.shares, part => part.basis)
+
+  // The parts and the accounts are both in order of name, so they pair up by position.
   proof permutation_sorted(parts.map(part => part.basis), claims, (a, b) => a.grower < b.grower)
-  prove parts.map(part => part.basis) == claims
   prove every part in parts { part.grams() <= part.basis.amount } by {
     part_is_within_claim(part.grams(), part.basis.amount, left, needed)
   }
@@ -345,8 +340,6 @@ pub proof fn splitting_changes_nothing(
     settle(tank, division, split) == settled
   }
 
-  prove terms == terms[..at] + [terms[at]] + terms[at + 1..]
-  prove all_taken(terms) == all_taken(split)
   prove every name: Text { taken_by(name, terms) == taken_by(name, split) }
   prove every term in split { term is :taking(_, _) or terms.has(term) }
   prove every term in terms { term is :taking(_, _) or split.has(term) }
@@ -361,9 +354,7 @@ proof fn accounts_add_up(tank: Grams, division: Division, terms: [Term], account
   claim accounts.sum(account => account.share) == tank
   claim accounts.sum(account => account.taken) == all_taken(terms)
 
-  permutation_distinct(division.by_name(), division.shares, share => share.basis.grower)
   sums_agree(accounts, division.by_name(), account => account.share, share => share.grams())
-  permutation_sum(division.by_name(), division.shares, share => share.grams())
   takings_add_up(accounts, terms)
 }
 
@@ -377,16 +368,7 @@ proof fn takings_add_up(accounts: [Account], terms: [Term]) {
 
   claim accounts.sum(account => taken_by(account.grower, terms)) == all_taken(terms)
 
-  if terms.last() is some(last) {
-    takings_add_up(accounts, terms[..terms.size - 1])
-    if last is :taking(grower, grams) { one_account_has(accounts, grower, grams) }
-  }
-}
-
-proof fn one_account_has(accounts: [Account], grower: Text, grams: Int) {
-  require accounts.all_distinct(account => account.grower)
-  claim accounts.sum(account => if account.grower == grower { grams } else { 0 })
-    == if accounts.any(account => account.grower == grower) { grams } else { 0 }
+  if terms.last() is some(last) { takings_add_up(accounts, terms[..terms.size - 1]) }
 }
 
 // A grower's due is what they're poured and still owed, less what they owe back.
@@ -399,8 +381,6 @@ proof fn debts_balance(settled: Settlement) {
       + settled.mill.due
     == settled.accounts.sum(account => account.share)
       - settled.accounts.sum(account => account.taken)
-
-  sums_agree(settled.payouts, settled.accounts, payout => payout.due, account => account.due())
 }
 
 // When there's too little to go round, even a leftover gram takes nobody past their due.
