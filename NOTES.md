@@ -1,8 +1,9 @@
 # Notes
 
 ## Open questions
-- **In what order does part 6 list the growers?** Here it's by name, as in parts 2, 5 and 7. The
-  cases that came with the settlement would also fit part 3's order, largest fraction first.
+- **Is a volume rounded line by line, or once for each grower?** Here a grower's takings are added
+  up exactly and rounded once, since rounding each line would break rule 13: 250 ml is 229 g, but
+  two lines of 125 ml would be 230 g. The cases that came with litres fit either way.
 
 ## Rules that must always hold
 1. The shares are whole grams, and add up to exactly what's in the tank.
@@ -14,7 +15,8 @@
 6. Nothing is guessed. If a test is missing or impossible, or a line can't be read, nobody gets a
    share until it's mended.
 7. The statement shows the figures that my share really came from.
-8. A file with a delivery, a taking or a tank of a weight written like `1.250 kg` is never divided.
+8. A file with a delivery, a taking or a tank of a weight written like `1.250 kg`, or a taking
+   written like `1.250 L`, is never divided.
 9. A warning changes neither the statement nor the exit code.
 10. What's poured and what was taken add up to exactly the tank.
 11. Nobody is poured more than they're due, and the mill goes short before any grower does.
@@ -23,6 +25,10 @@
     anyone is poured, is owed or owes.
 14. Tolls and takings change nothing in parts 1 to 4 of the statement but the last heading, and a
     file without them gets just those parts.
+15. Every amount that's taken, due, poured or owed is shown in whole grams. A litre counts as 916 g,
+    and what I took is counted to the nearest gram, with half a gram going up.
+16. Only a taking may be a volume, and a file with no volume gets a statement that doesn't mention
+    litres.
 
 ## Other rules
 - A grower whose claims come to nothing, at 0% or 0 kg, is still listed, with 0 g. An empty tank
@@ -37,8 +43,10 @@
   second cell is `toll` or `took`, or is a weight with another cell after it.
 - A rate that can't be read still counts as the first, so a later one is reported as a second.
 - If a grower's only delivery has a mistake in it, their toll and takings aren't reported as well.
-- Takings are only compared with the tank once nothing else is wrong with the file.
+- Takings are only compared with the tank once nothing else is wrong with the file. What's compared
+  is the total of part 5's "Taken" column, so each grower's are rounded first.
 - Any toll or taking brings parts 5 to 7 with it, even one of 0% or 0 g.
+- Part 6 lists the growers by name.
 - Part 5's decimals go by the rates that it shows, so a `mill toll` that nobody pays adds none.
 - No grower can be called "tank", or have a name that begins with `#` or has a control character.
 - Invisible characters are dropped from a name, and from either end of any line. That includes a
@@ -51,7 +59,8 @@
 - If a grower's name is spelled in several ways, the statement uses the one that sorts first, which
   favors capitals. Only the spellings on their deliveries count.
 - A figure with too many decimals is refused and never rounded, unless the extra ones are zeros. A
-  weight in `g` is refused with any decimals, since "184.000 g" may mean 184000 g.
+  weight in `g` or a volume in `ml` is refused with any decimals, since "184.000 g" may mean
+  184000 g.
 - A figure may have a + or an exponent, as in 1.85E+01%.
 - A line ends with LF, CR LF or CR. It's refused if it has any other line break inside it (a
   vertical tab, a form feed, U+0085, U+2028 or U+2029), since an editor may show it as two lines.
