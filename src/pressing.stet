@@ -6,6 +6,25 @@ pub const max_grams = 9_000_000_000_000
 
 pub type Grams = Int where 0 <= it <= max_grams
 
+// A volume is written as a weight is, so it has the same range.
+pub type Millilitres = Int where 0 <= it <= 9_000_000_000_000
+
+pub const grams_per_litre = 916
+
+// An amount of oil, as it was measured.
+pub type Quantity = weight(Grams) | volume(Millilitres)
+
+// A millilitre isn't a whole number of grams, but it is of milligrams.
+pub fn Quantity.milligrams(self) -> Int {
+  claim if self is :weight(grams) { result == 1000 * grams }
+  claim if self is :volume(millilitres) { result == 916 * millilitres }
+
+  match self {
+    :weight(grams) => grams * 1000
+    :volume(millilitres) => millilitres * grams_per_litre
+  }
+}
+
 // A tested oil content. 18.25% is 182,500 parts per million.
 pub type PartsPerMillion = Int where 0 <= it <= 1_000_000
 

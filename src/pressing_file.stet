@@ -157,7 +157,7 @@ fn read_figures(subject: Subject, take name: cells.Name, row: [Text]) -> Line {
     }
     :taking(grower) => {
       if row.size > 3 { fail LayoutMistake.extra_taking_cells }
-      :term(:taking(grower, cells.read_weight(third)))
+      :term(:taking(grower, :weight(cells.read_weight(third))))
     }
   }
 }
@@ -213,10 +213,10 @@ fn read_line(line: Str) -> Line {
         and grower == cells.read_name(row[0]).key
         and cells.read_name(row[1]).key == "toll"
         and rate == cells.read_rate(row[2])
-      :taking(grower, grams) => row.size == 3
+      :taking(grower, oil) => row.size == 3
         and grower == cells.read_name(row[0]).key
         and cells.read_name(row[1]).key == "took"
-        and grams == cells.read_weight(row[2])
+        and oil == :weight(cells.read_weight(row[2]))
     }
   }
 

@@ -85,14 +85,16 @@ test "a grower called Mill Toll can still deliver" {
 
 test "a grower's toll and takings are matched as names are, and may come before the delivery" {
   text = "ANA , TOOK, 5 g\nana, \u{200b}Toll , 0%,,\ntank, 1 g\nAna, 1 kg, 9%\nAna,\"took\",5 g"
-  expect parse(text).terms == [Term.taking("ana", 5), Term.toll("ana", 0), Term.taking("ana", 5)]
+  expect parse(text).terms
+    == [Term.taking("ana", :weight(5)), Term.toll("ana", 0), Term.taking("ana", :weight(5))]
 }
 
 test "a grower can be called by any of the new words" {
   name = each("toll", "took", "mill toll")
   read = parse("tank, 1 g\n{name}, 5 kg, 9%\n{name}, toll, 3%\n{name}, took, 1 g\nmill toll, 4%")
   expect read.deliveries.map(each => each.grower) == [name]
-  expect read.terms == [Term.toll(name, 30_000), Term.taking(name, 1), Term.mill_toll(40_000)]
+  expect read.terms
+    == [Term.toll(name, 30_000), Term.taking(name, :weight(1)), Term.mill_toll(40_000)]
 }
 
 test "every bad toll or taking is reported with the other mistakes" {
@@ -191,7 +193,7 @@ test "every toll and taking is read as it was meant, however it's written" (draw
   terms = drawn.terms().map(term => match term {
     :mill_toll(toll) => Term.mill_toll(toll.rate)
     :toll(grower, toll) => Term.toll(grower.key, toll.rate)
-    :taking(grower, grams, _) => Term.taking(grower.key, grams)
+    :taking(grower, grams, _) => Term.taking(grower.key, :weight(grams))
   })
 
   expect parse(drawn.file.text_with(drawn.terms()))

@@ -1,10 +1,10 @@
 // Settles a division: takes the mill's toll and the oil already taken off each share, and says what
 // to pour for whom from what's left in the tank.
 import ./apportion { Amount, Claim }
-import ./pressing { Division, Grams, PartsPerMillion }
+import ./pressing { Division, Grams, PartsPerMillion, Quantity }
 
 // A line of the file that bears on the settlement. Growers are named as in `Delivery.grower`.
-pub type Term = mill_toll(PartsPerMillion) | toll(Text, PartsPerMillion) | taking(Text, Grams)
+pub type Term = mill_toll(PartsPerMillion) | toll(Text, PartsPerMillion) | taking(Text, Quantity)
 
 // What comes off one grower's share, in grams.
 pub data Account { grower: Text, share: Grams, rate: PartsPerMillion, taken: Grams }
@@ -24,12 +24,26 @@ pub fn Account.due(self) -> Int {
   @share - @toll() - @taken
 }
 
-pub spec fn taken_by(grower: Text, terms: [Term]) -> Int {
-  terms.sum(term => if term is :taking(name, grams) and name == grower { grams } else { 0 })
+pub spec fn milligrams_taken_by(grower: Text, terms: [Term]) -> Int {
+  terms.sum(term => if term is :taking(name, oil) and name == grower {
+    oil.milligrams()
+  } else {
+    0
+  })
 }
 
-pub spec fn all_taken(terms: [Term]) -> Int {
-  terms.sum(term => if term is :taking(_, grams) { grams } else { 0 })
+pub spec fn all_milligrams_taken(terms: [Term]) -> Int {
+  terms.sum(term => if term is :taking(_, oil) { oil.milligrams() } else { 0 })
+}
+
+// All of a grower's takings together, to the nearest gram. Half a gram goes up.
+pub spec fn taken_by(grower: Text, terms: [Term]) -> Int {
+  exact = milligrams_taken_by(grower, terms)
+  if exact % 1000 < 500 { exact / 1000 } else { exact / 1000 + 1 }
+}
+
+pub spec fn all_taken(division: Division, terms: [Term]) -> Int {
+  division.shares.sum(share => taken_by(share.basis.grower, terms))
 }
 
 // A grower pays their own rate, or else the mill's, or else nothing.
@@ -68,7 +82,12 @@ pub spec fn can_settle(tank: Grams, division: Division, terms: [Term]) -> Bool {
 type Ledger {
   mill_toll: PartsPerMillion = 0,
   tolls: Map<Text, PartsPerMillion> = Map(),
-  takings: Map<Text, Amount> = Map(),
+  milligrams_taken: Map<Text, i128> = Map(),
+}
+
+// Only the sum is rounded, or splitting a taking into two lines could change it.
+fn Ledger.grams_taken(self, grower: Str) -> i128 {
+  ((@milligrams_taken.get(grower) else 0) + 500) / 1000
 }
 
 fn gather(terms: [Term]) -> Ledger {
@@ -77,7 +96,7 @@ fn gather(terms: [Term]) -> Ledger {
   }
 
   claim every grower: Text {
-    (result.takings.get(grower) else 0) == taken_by(grower, terms)
+    (result.milligrams_taken.get(grower) else 0) == milligrams_taken_by(grower, terms)
   }
 
   var ledger = Ledger {}
@@ -95,23 +114,29 @@ fn gather(terms: [Term]) -> Ledger {
     match term {
       :mill_toll(rate) => ledger.mill_toll = rate
       :toll(grower, rate) => ledger.tolls[grower] = rate
-      :taking(grower, grams) => ledger.takings.get_or_insert(grower, 0) += grams
+      :taking(grower, oil) => ledger.milligrams_taken.get_or_insert(grower, 0) += oil.milligrams()
     }
   }
 
   ledger
 }
 
+pub data Overdrawn { taken: i128, tank: Grams }
+
 // Returns an account for each share, in order of name.
-fn open_accounts(division: Division, terms: [Term]) -> List<Account> {
-  claim are_accounts_for(result, division, terms)
+fn open_accounts(tank: Grams, division: Division, terms: [Term]) -> List<Account> {
+  claim fails == (all_taken(division, terms) > tank)
+  claim if succeeds { are_accounts_for(result, division, terms) }
 
   ledger = gather(terms)
+  taken = division.shares.sum(share => ledger.grams_taken(share.basis.grower))
+  if taken > tank { fail Overdrawn { taken, tank } }
+
   division.by_name().map(share => Account {
     grower: share.basis.grower,
     share: Grams(share.grams()),
     rate: ledger.tolls.get(share.basis.grower) else ledger.mill_toll,
-    taken: ledger.takings.get(share.basis.grower) else 0,
+    taken: Grams(ledger.grams_taken(share.basis.grower)),
   })
 }
 
@@ -207,23 +232,18 @@ fn pour(left: Grams, take accounts: List<Account>) -> Settlement {
   Settlement { accounts, left, rationing, payouts, mill: Payout { due: tolls, poured: 0 } }
 }
 
-fn Term.taken(self) -> Grams {
-  if self is :taking(_, grams) { grams } else { 0 }
-}
-
-pub data Overdrawn { taken: i128, tank: Grams }
-
 pub fn settle(tank: Grams, division: Division, terms: [Term]) -> Settlement {
   proved require can_settle(tank, division, terms)
-  claim fails == (all_taken(terms) > tank)
+  claim fails == (all_taken(division, terms) > tank)
   claim if succeeds { are_accounts_for(result.accounts, division, terms) }
   claim if succeeds {
-    result.left == tank - all_taken(terms) and is_poured_by_the_rules(result)
+    result.left == tank - all_taken(division, terms) and is_poured_by_the_rules(result)
   }
 
   // What's poured and what was taken add up to the tank.
   claim if succeeds {
-    result.payouts.sum(payout => payout.poured) + result.mill.poured + all_taken(terms) == tank
+    result.payouts.sum(payout => payout.poured) + result.mill.poured + all_taken(division, terms)
+      == tank
   }
 
   // Nobody is poured more than they're due.
@@ -244,10 +264,9 @@ pub fn settle(tank: Grams, division: Division, terms: [Term]) -> Settlement {
     every payout in result.payouts { payout.still_owed() == 0 }
   }
 
-  taken = terms.sum(term => i128(term.taken()))
-  if taken > tank { fail Overdrawn { taken, tank } }
-  accounts = open_accounts(division, terms)
+  accounts = open_accounts(tank, division, terms)
   proof accounts_add_up(tank, division, terms, accounts)
+  taken = accounts.sum(account => Int(account.taken))
   settled = pour(Grams(tank - taken), accounts)
   proof debts_balance(settled)
   settled
@@ -256,7 +275,7 @@ pub fn settle(tank: Grams, division: Division, terms: [Term]) -> Settlement {
 // A pressing with no terms has nothing to settle, and its growers take their shares home.
 pub fn settle_if_needed(tank: Grams, division: Division, terms: [Term]) -> Settlement? {
   proved require can_settle(tank, division, terms)
-  claim fails == (all_taken(terms) > tank)
+  claim fails == (all_taken(division, terms) > tank)
   claim if succeeds { (result is none) == terms.is_empty() }
   claim if succeeds and result is some(settled) { settled == settle(tank, division, terms) }
 
@@ -280,8 +299,9 @@ pub spec fn rates_agree(terms: [Term]) -> Bool {
 spec fn have_same_effect(a: [Term], b: [Term]) -> Bool {
   every term in a { term is :taking(_, _) or b.has(term) }
     and every term in b { term is :taking(_, _) or a.has(term) }
-    and every grower: Text { taken_by(grower, a) == taken_by(grower, b) }
-    and all_taken(a) == all_taken(b)
+    and every grower: Text {
+      milligrams_taken_by(grower, a) == milligrams_taken_by(grower, b)
+    }
 }
 
 proof fn only_effects_matter(tank: Grams, division: Division, a: [Term], b: [Term]) {
@@ -322,25 +342,30 @@ pub proof fn shuffling_changes_nothing(
   only_effects_matter(tank, division, terms, shuffled)
 }
 
-// Splitting a taking into two lines never changes the settlement.
+// Splitting a taking into two lines, of either kind, never changes the settlement.
 pub proof fn splitting_changes_nothing(
   tank: Grams,
   division: Division,
   terms: [Term],
   at: Int,
   grower: Text,
-  first: Grams,
-  second: Grams,
+  first: Quantity,
+  second: Quantity,
   split: [Term],
 ) {
   require can_settle(tank, division, terms), rates_agree(terms), 0 <= at < terms.size
-  require terms[at] is :taking(name, grams) and name == grower and grams == first + second
+  require terms[at] is :taking(name, whole)
+    and name == grower
+    and whole.milligrams() == first.milligrams() + second.milligrams()
   require split == terms[..at] + [:taking(grower, first), :taking(grower, second)] + terms[at + 1..]
   claim if settle(tank, division, terms) returns settled {
     settle(tank, division, split) == settled
   }
 
-  prove every name: Text { taken_by(name, terms) == taken_by(name, split) }
+  prove every name: Text {
+    milligrams_taken_by(name, terms) == milligrams_taken_by(name, split)
+  }
+
   prove every term in split { term is :taking(_, _) or terms.has(term) }
   prove every term in terms { term is :taking(_, _) or split.has(term) }
 
@@ -352,9 +377,17 @@ proof fn accounts_add_up(tank: Grams, division: Division, terms: [Term], account
   require can_settle(tank, division, terms), are_accounts_for(accounts, division, terms)
   claim accounts.strictly_sorted((a, b) => a.grower < b.grower)
   claim accounts.sum(account => account.share) == tank
-  claim accounts.sum(account => account.taken) == all_taken(terms)
+  claim accounts.sum(account => account.taken) == all_taken(division, terms)
+  claim accounts.sum(account => milligrams_taken_by(account.grower, terms))
+    == all_milligrams_taken(terms)
 
   sums_agree(accounts, division.by_name(), account => account.share, share => share.grams())
+  sums_agree(
+    accounts,
+    division.by_name(),
+    account => account.taken,
+    share => taken_by(share.basis.grower, terms),
+  )
   takings_add_up(accounts, terms)
 }
 
@@ -366,7 +399,8 @@ proof fn takings_add_up(accounts: [Account], terms: [Term]) {
     }
   }
 
-  claim accounts.sum(account => taken_by(account.grower, terms)) == all_taken(terms)
+  claim accounts.sum(account => milligrams_taken_by(account.grower, terms))
+    == all_milligrams_taken(terms)
 
   if terms.last() is some(last) { takings_add_up(accounts, terms[..terms.size - 1]) }
 }

@@ -227,16 +227,22 @@ fn Paper.check_final_shares(edit self, heading: Str, tank: Int, left: Int, growe
 data Due { name: Text, share: Int, rate: Int, toll: Int, taken: Int, due: Int }
 
 fn due_for(name: Str, share: Int, terms: [Term]) -> Due {
-  var rate = 0, taken = 0
+  var rate = 0, taken = 0, millilitres = 0
   for term in terms {
     if term is :mill_toll(everyones) { rate = everyones }
   }
 
   for term in terms {
     if term is :toll(grower, own) and grower == name.lower_ascii() { rate = own }
-    if term is :taking(grower, grams) and grower == name.lower_ascii() { taken += grams }
+    if term is :taking(grower, oil) and grower == name.lower_ascii() {
+      match oil {
+        :weight(grams) => taken += grams
+        :volume(more) => millilitres += more
+      }
+    }
   }
 
+  taken += millilitres.mul_div(916, 1000, :half_up) else panic("it's less than the volume")
   toll = Int(i128(share) * rate / 100 / 10_000)
   Due { name, share, rate, toll, taken, due: share - toll - taken }
 }
@@ -384,7 +390,7 @@ test "every figure is right in every small settlement" {
           Delivery { grower: "g{at}", spelling: "G{at}", fruit: 1 + digits / 3.pow(at) % 3, oil: 1 }
         })
 
-        check_every_figure(tank, deliveries, [:mill_toll(rate), :taking("g1", taken)])
+        check_every_figure(tank, deliveries, [:mill_toll(rate), :taking("g1", :weight(taken))])
       }
     }
   }
@@ -424,7 +430,7 @@ test "every figure is right in any settlement" (
     if customer.rate is some(rate) { terms.push(:toll(grower, rate - rate % 10.pow(zeros))) }
     for wanted in customer.takings {
       grams = wanted % (left + 1)
-      terms.push(:taking(grower, grams))
+      terms.push(:taking(grower, :weight(grams)))
       left -= grams
     }
   }
@@ -435,7 +441,11 @@ test "every figure is right in any settlement" (
 
 test "every figure is right in the largest pressing" {
   tank = each(pressing.max_grams, pressing.max_grams - 1, 1)
-  terms: List<Term> = [:mill_toll(1), :toll("total", 1_000_000), :taking("total", tank / 7)]
+  terms: List<Term> = [
+    :mill_toll(1),
+    :toll("total", 1_000_000),
+    :taking("total", :weight(tank / 7)),
+  ]
   deliveries = [
     Delivery { grower: "a", spelling: "A", fruit: 4_499_999_999_999, oil: 1_000_000 },
     Delivery { grower: "b", spelling: "B", fruit: 4_500_000_000_000, oil: 999_999 },
@@ -462,7 +472,7 @@ test "a row is only long if its own name is" (
 
   check_every_figure(tank, deliveries)
   division = pressing.divide(tank, deliveries) catch :no_oil_found { return }
-  check_every_figure(tank, deliveries, [:taking(deliveries[0].grower, tank / 2)])
+  check_every_figure(tank, deliveries, [:taking(deliveries[0].grower, :weight(tank / 2))])
   for line in write(tank, deliveries, division, none).lines() {
     expect line.size - line.count("Q") <= 150
   }
