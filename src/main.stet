@@ -68,7 +68,8 @@ fn run(options: Options) -> Exit {
         parsed.bytes == input
           and pressing.divide(read.tank, read.deliveries) returns divided
           and settlement.settle_if_needed(read.tank, divided, read.terms) returns settled
-          and printed == statement.write(read.tank, read.deliveries, divided, settled).bytes
+          and printed
+            == statement.write(read.tank, read.deliveries, read.terms, divided, settled).bytes
       }
     }
   }
@@ -106,7 +107,8 @@ fn run(options: Options) -> Exit {
     return refuse(["the oil taken adds up to {e.taken} g, more than the tank's {e.tank} g"])
   }
 
-  io.write_stdout(statement.write(file.tank, file.deliveries, division, outcome)) catch e {
+  written = statement.write(file.tank, file.deliveries, file.terms, division, outcome)
+  io.write_stdout(written) catch e {
     report("the statement is incomplete: {e}")
     return :output_is_lost
   }

@@ -4,7 +4,7 @@ import decimal
 import unicode
 import ./apportion { Share }
 import ./pressing { Delivery, Division, Grams }
-import ./settlement { Payout, Settlement }
+import ./settlement { Payout, Settlement, Term }
 
 type Statement {
   tank: Grams,
@@ -27,6 +27,7 @@ spec fn is_common_factor(factor: Int, division: Division) -> Bool {
 pub fn write(
   tank: Grams,
   deliveries: [Delivery],
+  terms: [Term],
   division: Division,
   settled: Settlement?,
 ) -> Text {
@@ -49,7 +50,7 @@ pub fn write(
 
   if settled is some(figures) {
     parts.push(statement.final_shares("4. Each grower's share is:"))
-    parts.push(statement.dues(figures))
+    parts.push(statement.dues(figures, terms))
     parts.push(statement.what_is_left(figures))
     parts.push(statement.payouts(figures))
   } else {
@@ -176,7 +177,13 @@ fn Statement.final_shares(self, heading: Str) -> Text {
   section(heading, rows, total: ["Total", "{@by_name.sum(share => share.grams())}"])
 }
 
-fn Statement.dues(self, settled: Settlement) -> Text {
+// Returns a line to add to a heading, or nothing if no taking is a volume.
+fn litre_note(terms: [Term]) -> Text {
+  if not terms.any(term => term is :taking(_, :volume(_))) { return "" }
+  "\n   A litre of oil counts as {pressing.grams_per_litre} g."
+}
+
+fn Statement.dues(self, settled: Settlement, terms: [Term]) -> Text {
   accounts = settled.accounts
   rate = ColumnFormat.fitting(accounts.map(account => Int(account.rate)), 4)
   var rows: Rows = [["Grower", "Share (g)", "Toll (%)", "Toll (g)", "Taken (g)", "Due (g)"]]
@@ -192,7 +199,7 @@ fn Statement.dues(self, settled: Settlement) -> Text {
   }
 
   heading = "5. The mill's toll, rounded down, and the oil already taken come off each share."
-  section(heading, rows, total: [
+  section(heading + litre_note(terms), rows, total: [
     "Total",
     "{accounts.sum(account => Int(account.share))}",
     "",

@@ -3,7 +3,7 @@ import ./settlement { Term }
 
 fn statement_for(text: Str) -> Text {
   file = pressing_file.parse(text)
-  write(file.tank, file.deliveries, pressing.divide(file.tank, file.deliveries), none)
+  write(file.tank, file.deliveries, [], pressing.divide(file.tank, file.deliveries), none)
 }
 
 test "the statement shows each step" {
@@ -247,9 +247,13 @@ fn due_for(name: Str, share: Int, terms: [Term]) -> Due {
   Due { name, share, rate, toll, taken, due: share - toll - taken }
 }
 
-fn Paper.check_dues(edit self, dues: [Due]) {
-  expect @next()
-    == "5. The mill's toll, rounded down, and the oil already taken come off each share."
+fn Paper.check_dues(edit self, dues: [Due], terms: [Term]) {
+  var heading = "5. The mill's toll, rounded down, and the oil already taken come off each share."
+  if terms.any(term => term is :taking(_, :volume(_))) {
+    heading.add("\n   A litre of oil counts as 916 g.")
+  }
+
+  expect @next() == heading
   rows = @next_rows()
   expect rows[0] == ["Grower", "Share (g)", "Toll (%)", "Toll (g)", "Taken (g)", "Due (g)"]
   expect rows.size == dues.size + 1
@@ -314,8 +318,8 @@ fn Paper.check_what_is_left(edit self, oil: Int, waiting: [Due]) -> List<Int> {
   final_grams(left, parts)
 }
 
-fn Paper.check_settlement(edit self, tank: Int, dues: [Due]) {
-  @check_dues(dues)
+fn Paper.check_settlement(edit self, tank: Int, dues: [Due], terms: [Term]) {
+  @check_dues(dues, terms)
   oil = tank - dues.sum(each => each.taken)
   var pours = @check_what_is_left(oil, dues.filter(each => each.due > 0))
   for_mill = oil - pours.sum()
@@ -346,7 +350,8 @@ fn check_every_figure(tank: Grams, deliveries: [Delivery], terms: [Term] = []) {
   left = tank - growers.sum(grower => grower.rounded_down)
 
   division = pressing.divide(tank, deliveries)
-  printed = write(tank, deliveries, division, settlement.settle_if_needed(tank, division, terms))
+  settled = settlement.settle_if_needed(tank, division, terms)
+  printed = write(tank, deliveries, terms, division, settled)
   var paper = Paper { paragraphs: printed.split_text("\n\n").map(part => "{part}") }
   expect paper.next() == "Oil in the tank: {tank} g"
   paper.check_deliveries(deliveries, total)
@@ -358,7 +363,7 @@ fn check_every_figure(tank: Grams, deliveries: [Delivery], terms: [Term] = []) {
     paper.check_final_shares("4. Each grower's share is:", tank, left, growers)
     shares = final_grams(left, growers)
     dues = List.filled_by(growers.size, at => due_for(growers[at].name, shares[at], terms))
-    paper.check_settlement(tank, dues)
+    paper.check_settlement(tank, dues, terms)
   }
 
   expect paper.paragraphs.is_empty()
@@ -396,6 +401,19 @@ test "every figure is right in every small settlement" {
   }
 }
 
+// Every fraction of a gram comes up within 250 ml, and 0 ml is a volume too.
+test "every figure is right for every small volume" {
+  deliveries = List.filled_by(3, at => {
+    Delivery { grower: "g{at}", spelling: "G{at}", fruit: 1, oil: 1 }
+  })
+
+  for millilitres in 0..=250 {
+    terms: List<Term> = [:taking("g0", :volume(millilitres)), :taking("g1", :weight(7))]
+    check_every_figure(600, deliveries, terms)
+    check_every_figure(600, deliveries, terms + terms + [Term.taking("g2", :volume(125))])
+  }
+}
+
 type Member = Int where 0 <= it < 12
 type Zeros = Int where 0 <= it <= 4
 data Load { member: Member, in_capitals: Bool, fruit: u32, oil: pressing.PartsPerMillion }
@@ -415,7 +433,7 @@ test "every figure is right in any pressing" (
   }))
 }
 
-data Customer { fruit: u32, rate: pressing.PartsPerMillion?, takings: List<Grams> }
+data Customer { fruit: u32, rate: pressing.PartsPerMillion?, takings: List<(Grams, Bool)> }
 
 test "every figure is right in any settlement" (
   tank: Grams,
@@ -428,10 +446,11 @@ test "every figure is right in any settlement" (
     grower = "plot {at}"
     deliveries.push(Delivery { grower, spelling: "Plot {at}", fruit: Int(customer.fruit), oil: 9 })
     if customer.rate is some(rate) { terms.push(:toll(grower, rate - rate % 10.pow(zeros))) }
-    for wanted in customer.takings {
-      grams = wanted % (left + 1)
-      terms.push(:taking(grower, :weight(grams)))
-      left -= grams
+    for (wanted, is_volume) in customer.takings {
+      // A millilitre weighs less than a gram, so either kind fits in what's left.
+      amount = wanted % (left + 1)
+      terms.push(:taking(grower, if is_volume { :volume(amount) } else { :weight(amount) }))
+      left -= amount
     }
   }
 
@@ -473,7 +492,7 @@ test "a row is only long if its own name is" (
   check_every_figure(tank, deliveries)
   division = pressing.divide(tank, deliveries) catch :no_oil_found { return }
   check_every_figure(tank, deliveries, [:taking(deliveries[0].grower, :weight(tank / 2))])
-  for line in write(tank, deliveries, division, none).lines() {
+  for line in write(tank, deliveries, [], division, none).lines() {
     expect line.size - line.count("Q") <= 150
   }
 }
