@@ -1,7 +1,8 @@
-// Reads the kinds of cell in a pressing file: a name, a weight, a test result and a toll's rate.
+// Reads the kinds of cell in a pressing file: a name, a weight, a taking, a test result and a
+// toll's rate.
 import decimal
 import unicode
-import ./pressing { Grams, PartsPerMillion }
+import ./pressing { Grams, Millilitres, PartsPerMillion, Quantity }
 
 // The cases that hold a Text hold the cell as it was written.
 pub type Mistake =
@@ -11,6 +12,9 @@ pub type Mistake =
   | unreadable_weight(Text)
   | ambiguous_weight(Text, Grams)
   | impossible_weight(Text)
+  | unreadable_taking(Text)
+  | ambiguous_volume(Text, Millilitres)
+  | impossible_volume(Text)
   | missing_test
   | unreadable_test(Text)
   | impossible_test(Text)
@@ -29,6 +33,11 @@ pub fn Mistake.message(self) -> Text {
       "the weight \"{cell}\" can be read in two ways: write {figure} kg or {figure} g"
     :impossible_weight(cell) =>
       "the weight \"{cell}\" is impossible: it must be from 0 to {pressing.max_grams / 1000} kg"
+    :unreadable_taking(cell) => "can't read the weight or volume \"{cell}\": "
+      + "write it to the gram or millilitre, as in 4.58 kg, 4580 g, 5 L or 750 ml"
+    :ambiguous_volume(cell, figure) =>
+      "the volume \"{cell}\" can be read in two ways: write {figure} L or {figure} ml"
+    :impossible_volume(cell) => "the volume \"{cell}\" is impossible: it must be from 0 to {pressing.max_millilitres / 1000} L"
     :missing_test => "the test result is missing"
     :unreadable_test(cell) =>
       "can't read the test result \"{cell}\": write it as in 18.25%, with up to 4 decimals"
@@ -91,7 +100,7 @@ pub fn read_weight(cell: Str) -> Grams {
   lower = written.lower_ascii()
   count = parse_grams(lower) else fail Mistake.unreadable_weight(written)
   grams = Grams.of(count) else fail Mistake.impossible_weight(written)
-  if may_separate_thousands(lower) { fail Mistake.ambiguous_weight(written, grams) }
+  if may_separate_thousands(lower, "kg") { fail Mistake.ambiguous_weight(written, grams) }
   grams
 }
 
@@ -102,10 +111,27 @@ pub fn ends_in_unit(cell: Str) -> Bool {
   unicode.trim(cell).bytes.last() is some('g' | 'G')
 }
 
-// Much of Europe writes 1250 kg as 1.250 kg.
-fn may_separate_thousands(written: Str) -> Bool {
-  kilograms = written.strip_suffix("kg") else return false
-  trim_number(kilograms).trim_prefix("+").bytes is ['1'..='9', '.', '0'..='9', '0'..='9', '0'..='9']
+// Only a taking may be a volume. Both of a volume's units end in L, and neither of a weight's does.
+pub fn read_taking(cell: Str) -> Quantity {
+  written = unicode.trim(cell)
+  if written.bytes.last() is some('l' | 'L') { return :volume(read_volume(written)) }
+
+  grams = read_weight(cell) catch :unreadable_weight(_) { fail Mistake.unreadable_taking(written) }
+  :weight(grams)
+}
+
+fn read_volume(written: Str) -> Millilitres {
+  lower = written.lower_ascii()
+  count = parse_millilitres(lower) else fail Mistake.unreadable_taking(written)
+  millilitres = Millilitres.of(count) else fail Mistake.impossible_volume(written)
+  if may_separate_thousands(lower, "l") { fail Mistake.ambiguous_volume(written, millilitres) }
+  millilitres
+}
+
+// Much of Europe writes 1250 kg as 1.250 kg, and 1250 L as 1.250 L.
+fn may_separate_thousands(written: Str, unit: Str) -> Bool {
+  number = written.strip_suffix(unit) else return false
+  trim_number(number).trim_prefix("+").bytes is ['1'..='9', '.', '0'..='9', '0'..='9', '0'..='9']
 }
 
 fn parse_grams(written: Str) -> Int? {
@@ -123,6 +149,14 @@ fn parse_grams(written: Str) -> Int? {
 
   // This refuses 184.000 g, which is how much of Europe writes 184000 g.
   decimal.read_entered(trim_number(try written.strip_suffix("g")), 0)
+}
+
+fn parse_millilitres(written: Str) -> Int? {
+  if written.strip_suffix("ml") is some(millilitres) {
+    return decimal.read_entered(trim_number(millilitres), 0)
+  }
+
+  decimal.read(trim_number(try written.strip_suffix("l")), 3)
 }
 
 // `unicode.trim` would drop the usual space before a unit too, but proofs follow this more easily.

@@ -42,6 +42,55 @@ test "extra zeros and exponents are read, since they change nothing" {
   expect read_test(each("18.500000%", "1.85E+01%")) == 185_000
 }
 
+test "a taking is a weight or a volume" {
+  expect read_taking(each("4.58 kg", " 4580G ")) == :weight(4580)
+  expect read_taking(each("2.5 L", "2.5l", " 2500 ML ", "2500\u{a0}mL", "+25e2 ml"))
+    == :volume(2500)
+  expect read_taking(each("0 L", "0 ml")) == :volume(0)
+  expect read_taking("9000000000 L") == :volume(9_000_000_000_000)
+}
+
+test "a volume is never guessed or rounded" {
+  cell =
+    each("5", "L", "ml", "75 cl", "1 gal", "5 litres", "5 m l", "5 kg L", "0.0005 L", "750.0 ml")
+  expect read_taking(cell) fails :unreadable_taking(_)
+  expect read_taking(
+    each("-1 ml", "9000000000.001 L", "9000000000001 ml")
+  ) fails :impossible_volume(_)
+  expect read_taking(each("1.250 L", "+1.250l")) fails :ambiguous_volume(_, 1250)
+}
+
+// Returns what's read, or the kind of mistake, with no regard to whether it's a weight or a volume.
+fn verdict_on(cell: Str) -> Text {
+  oil = read_taking(cell) catch e {
+    return match e {
+      :ambiguous_weight(_, figure) => "{figure} or a thousand times that"
+      :ambiguous_volume(_, figure) => "{figure} or a thousand times that"
+      :impossible_weight(_) | :impossible_volume(_) => "impossible"
+      else => "unreadable"
+    }
+  }
+
+  match oil {
+    :weight(grams) => "{grams}"
+    :volume(millilitres) => "{millilitres}"
+  }
+}
+
+test "a volume is written just as a weight is" {
+  sign = each("", "+", "-")
+  whole = each("", "0", "1", "9", "01", "12", "9000000000", "9000000000000", "99999999999999999999")
+  (weight, volume) = each(("kg", "L"), ("KG", "l"), ("g", "ml"), ("G", "Ml"))
+  for rest in [
+    "", ".", ".0", ".25", ".000", ".001", ".250", ".2500", ".2501", ".250e0", "e3", ",5",
+  ] {
+    for gap in ["", " ", " \t ", "\u{202f}"] {
+      number = "{sign}{whole}{rest}{gap}"
+      expect verdict_on("{number}{volume}") == verdict_on("{number}{weight}")
+    }
+  }
+}
+
 test "a test result is read exactly" (parts: PartsPerMillion) {
   expect read_test("{parts / 10_000}.{(parts % 10_000).zero_pad(4)}%") == parts
 }

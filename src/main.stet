@@ -21,6 +21,7 @@ import ./statement
 //     mill toll, 10%
 //     Luca Bianchi, toll, 0%
 //     Maria Rossi, took, 4.58 kg
+//     Luca Bianchi, took, 5 L
 data Options {
   file: cli.FileOrDash,  // the pressing file, or - for standard input
 }

@@ -195,7 +195,12 @@ test "a missing file or a wrong command line exits with 2" with scenarios {
 }
 
 test "the help shows the lines for tolls and takings" with scenarios {
-  line = each("mill toll, 10%", "Luca Bianchi, toll, 0%", "Maria Rossi, took, 4.58 kg")
+  line = each(
+    "mill toll, 10%",
+    "Luca Bianchi, toll, 0%",
+    "Maria Rossi, took, 4.58 kg",
+    "Luca Bianchi, took, 5 L",
+  )
   with_tool(() => { expect run_command("--help").stdout.contains(line) })
 }
 

@@ -7,7 +7,9 @@ pub const max_grams = 9_000_000_000_000
 pub type Grams = Int where 0 <= it <= max_grams
 
 // A volume is written as a weight is, so it has the same range.
-pub type Millilitres = Int where 0 <= it <= 9_000_000_000_000
+pub const max_millilitres = max_grams
+
+pub type Millilitres = Int where 0 <= it <= max_millilitres
 
 pub const grams_per_litre = 916
 

@@ -6,6 +6,7 @@
 //     mill toll, 10%
 //     Maria Rossi, toll, 5%
 //     Maria Rossi, took, 4.58 kg
+//     Maria Rossi, took, 5 L
 import csv
 import decimal
 import unicode
@@ -61,7 +62,7 @@ table explain(mistake: LayoutMistake) -> Str {
     "too many commas: write decimals with a point, and put quotes around a name that has a comma"
   :extra_mill_toll_cells => "the mill's toll takes one rate, as in: mill toll, 12.5%"
   :extra_toll_cells      => "a grower's toll takes one rate, as in: Luca Bianchi, toll, 7.5%"
-  :extra_taking_cells    => "a taking has one weight, as in: Maria Rossi, took, 4.58 kg"
+  :extra_taking_cells    => "a taking has one weight or volume, as in: Maria Rossi, took, 4.58 kg or 2.5 L"
 }
 
 // Some editors start a new line at these, and others don't, so there's no telling whether what
@@ -157,7 +158,7 @@ fn read_figures(subject: Subject, take name: cells.Name, row: [Text]) -> Line {
     }
     :taking(grower) => {
       if row.size > 3 { fail LayoutMistake.extra_taking_cells }
-      :term(:taking(grower, :weight(cells.read_weight(third))))
+      :term(:taking(grower, cells.read_taking(third)))
     }
   }
 }
@@ -216,7 +217,7 @@ fn read_line(line: Str) -> Line {
       :taking(grower, oil) => row.size == 3
         and grower == cells.read_name(row[0]).key
         and cells.read_name(row[1]).key == "took"
-        and oil == :weight(cells.read_weight(row[2]))
+        and oil == cells.read_taking(row[2])
     }
   }
 

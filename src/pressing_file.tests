@@ -117,7 +117,8 @@ test "every bad toll or taking is reported with the other mistakes" {
     `line 2: the rate "101%" is impossible: it must be from 0% to 100%`,
     "line 3: {explain(:extra_toll_cells)}",
     "line 4: the weight is missing",
-    `line 5: can't read the weight "5%": write it to the gram, as in 412.5 kg or 412500 g`,
+    `line 5: can't read the weight or volume "5%": `
+      + "write it to the gram or millilitre, as in 4.58 kg, 4580 g, 5 L or 750 ml",
     `line 6: the weight "1.250 kg" can be read in two ways: write 1250 kg or 1250 g`,
     "line 7: {explain(:extra_taking_cells)}",
     "line 9: this toll was already given on line 1",
@@ -126,6 +127,39 @@ test "every bad toll or taking is reported with the other mistakes" {
     "line 12: the test result is missing",
     "the tank is missing: add a line such as: tank, 184.35 kg",
   ]
+}
+
+test "every bad volume is reported, by its number" {
+  text = """
+    tank, 90 kg
+    Ana, 500 kg, 19%
+    Ana, took, 750.5 ml
+    Ana, took, 5 L
+    Ana, took, 1.250 L
+    Ana, took, -1 ml
+    Ana, took, 2,5 L
+    Anna, took, 5 L
+    """
+  expect problems_in(text) == [
+    `line 3: can't read the weight or volume "750.5 ml": `
+      + "write it to the gram or millilitre, as in 4.58 kg, 4580 g, 5 L or 750 ml",
+    `line 5: the volume "1.250 L" can be read in two ways: write 1250 L or 1250 ml`,
+    `line 6: the volume "-1 ml" is impossible: it must be from 0 to 9000000000 L`,
+    "line 7: {explain(:extra_taking_cells)}",
+    "line 8: this name has no delivery, so check its spelling",
+  ]
+}
+
+test "the tank and the fruit can't be volumes" {
+  volume = each("50 L", "750 ml", "1.250 L")
+  problem = "can't read the weight \"{volume}\": write it to the gram, as in 412.5 kg or 412500 g"
+  expect problems_in("tank, {volume}\nAna, {volume}, 9%")
+    == ["line 1: {problem}", "line 2: {problem}"]
+}
+
+test "a comment with a volume in it is skipped without a warning" {
+  read = parse("tank, 1 g\n# Ana, took, 5 L\n# Ana, 5 L, 9%")
+  expect read.terms.is_empty() and read.warnings.is_empty()
 }
 
 test "a bad delivery isn't reported again at its grower's taking, but a struck-out one is" {
