@@ -399,3 +399,332 @@ test "takings of more than the tank are refused" with scenarios {
   problem = "the oil taken adds up to 90001 g, more than the tank's 90000 g"
   expect_run(file, refusal(problem))
 }
+
+test "takings in litres and millilitres come off the shares, in grams" with scenarios {
+  file = """
+    tank, 184.35 kg
+    Maria Rossi, 412.5 kg, 18.2%
+    Luca Bianchi, 300 kg, 21%
+    Álvaro Díaz, 255.2 kg, 16.75%
+    Maria Rossi, 120 kg, 19.5%
+    mill toll, 10%
+    Maria Rossi, took, 5 L
+    Luca Bianchi, took, 750 ml
+    """
+  stdout = """
+    Oil in the tank: 184350 g
+
+    1. Each delivery claims its weight times its tested oil content.
+
+    Grower        Fruit (kg)  Oil (%)  Claim (g)
+    Álvaro Díaz        255.2    16.75      42746
+    Luca Bianchi       300.0    21.00      63000
+    Maria Rossi        120.0    19.50      23400
+    Maria Rossi        412.5    18.20      75075
+
+    Total             1087.7              204221
+
+    2. A grower's exact share is 184350 g x their claims / 204221.
+
+    Grower        Claims (g)  Rounded down (g)  Fraction lost
+    Álvaro Díaz        42746             38586  153594/204221
+    Luca Bianchi       63000             56870    1730/204221
+    Maria Rossi        98475             88893   48897/204221
+
+    Total             204221            184349
+
+    3. That leaves 1 g. The largest fractions lost get one gram apiece.
+
+    Grower        Fraction lost  About  Leftover (g)
+    Álvaro Díaz   153594/204221  0.752             1
+    Maria Rossi    48897/204221  0.239             0
+    Luca Bianchi    1730/204221  0.008             0
+
+    Total                                          1
+
+    4. Each grower's share is:
+
+    Grower        Share (g)
+    Álvaro Díaz       38587
+    Luca Bianchi      56870
+    Maria Rossi       88893
+
+    Total            184350
+
+    5. The mill's toll, rounded down, and the oil already taken come off each share.
+       A litre of oil counts as 916 g.
+
+    Grower        Share (g)  Toll (%)  Toll (g)  Taken (g)  Due (g)
+    Álvaro Díaz       38587        10      3858          0    34729
+    Luca Bianchi      56870        10      5687        687    50496
+    Maria Rossi       88893        10      8889       4580    75424
+
+    Total            184350               18434       5267   160649
+
+    6. The 179083 g left in the tank covers what the growers are due.
+
+    7. Pour from the tank:
+
+    Grower        Pour (g)  Still owed (g)  Owes back (g)
+    Álvaro Díaz      34729               0              0
+    Luca Bianchi     50496               0              0
+    Maria Rossi      75424               0              0
+
+    The mill         18434               0              0
+    Total           179083               0              0
+
+    """
+  expect_run(file, CommandResult { exit_code: 0, stdout })
+}
+
+test "a volume is counted to the nearest gram, and half a gram goes up" with scenarios {
+  file = """
+    tank, 60 kg
+    Ana, 100 kg, 20%
+    Bo, 100 kg, 20%
+    Cy, 100 kg, 20%
+    Ana, took, 2.3 l
+    Bo, took, 125ML
+    Cy, took, 0.700 L
+    """
+  stdout = """
+    Oil in the tank: 60000 g
+
+    1. Each delivery claims its weight times its tested oil content.
+
+    Grower  Fruit (kg)  Oil (%)  Claim (g)
+    Ana            100       20      20000
+    Bo             100       20      20000
+    Cy             100       20      20000
+
+    Total          300               60000
+
+    2. A grower's exact share is 60000 g x their claims / 60000.
+
+    Grower  Claims (g)  Rounded down (g)  Fraction lost
+    Ana          20000             20000              0
+    Bo           20000             20000              0
+    Cy           20000             20000              0
+
+    Total        60000             60000
+
+    3. Every share came out whole, so nothing is left over.
+
+    4. Each grower's share is:
+
+    Grower  Share (g)
+    Ana         20000
+    Bo          20000
+    Cy          20000
+
+    Total       60000
+
+    5. The mill's toll, rounded down, and the oil already taken come off each share.
+       A litre of oil counts as 916 g.
+
+    Grower  Share (g)  Toll (%)  Toll (g)  Taken (g)  Due (g)
+    Ana         20000         0         0       2107    17893
+    Bo          20000         0         0        115    19885
+    Cy          20000         0         0        641    19359
+
+    Total       60000                   0       2863    57137
+
+    6. The 57137 g left in the tank covers what the growers are due.
+
+    7. Pour from the tank:
+
+    Grower    Pour (g)  Still owed (g)  Owes back (g)
+    Ana          17893               0              0
+    Bo           19885               0              0
+    Cy           19359               0              0
+
+    The mill         0               0              0
+    Total        57137               0              0
+
+    """
+  expect_run(file, CommandResult { exit_code: 0, stdout })
+}
+
+test "a grower may have takings of both kinds" with scenarios {
+  file = """
+    tank, 60 kg
+    Ana, 100 kg, 20%
+    Bo, 100 kg, 20%
+    Cy, 100 kg, 20%
+    mill toll, 5%
+    Ana, took, 25 L
+    Ana, took, 1.5 kg
+    ANA, took, 500 mL
+    """
+  stdout = """
+    Oil in the tank: 60000 g
+
+    1. Each delivery claims its weight times its tested oil content.
+
+    Grower  Fruit (kg)  Oil (%)  Claim (g)
+    Ana            100       20      20000
+    Bo             100       20      20000
+    Cy             100       20      20000
+
+    Total          300               60000
+
+    2. A grower's exact share is 60000 g x their claims / 60000.
+
+    Grower  Claims (g)  Rounded down (g)  Fraction lost
+    Ana          20000             20000              0
+    Bo           20000             20000              0
+    Cy           20000             20000              0
+
+    Total        60000             60000
+
+    3. Every share came out whole, so nothing is left over.
+
+    4. Each grower's share is:
+
+    Grower  Share (g)
+    Ana         20000
+    Bo          20000
+    Cy          20000
+
+    Total       60000
+
+    5. The mill's toll, rounded down, and the oil already taken come off each share.
+       A litre of oil counts as 916 g.
+
+    Grower  Share (g)  Toll (%)  Toll (g)  Taken (g)  Due (g)
+    Ana         20000         5      1000      24858    -5858
+    Bo          20000         5      1000          0    19000
+    Cy          20000         5      1000          0    19000
+
+    Total       60000                3000      24858    32142
+
+    6. The 35142 g left in the tank doesn't cover what the growers are due.
+       A grower's exact part is 35142 g x their due / 38000, rounded as in 2 and 3.
+
+    Grower  Due (g)  Rounded down (g)  Fraction lost  Leftover (g)
+    Bo        19000             17571              0             0
+    Cy        19000             17571              0             0
+
+    Total     38000             35142                            0
+
+    7. Pour from the tank:
+
+    Grower    Pour (g)  Still owed (g)  Owes back (g)
+    Ana              0               0           5858
+    Bo           17571            1429              0
+    Cy           17571            1429              0
+
+    The mill         0            3000              0
+    Total        35142            5858           5858
+
+    """
+  expect_run(file, CommandResult { exit_code: 0, stdout })
+}
+
+test "the whole tank can be taken in litres" with scenarios {
+  file = """
+    tank, 45.8 kg
+    Ana, 125 kg, 20%
+    Bo, 125 kg, 20%
+    Ana, took, 25 L
+    Bo, took, 25 L
+    """
+  stdout = """
+    Oil in the tank: 45800 g
+
+    1. Each delivery claims its weight times its tested oil content.
+
+    Grower  Fruit (kg)  Oil (%)  Claim (g)
+    Ana            125       20      25000
+    Bo             125       20      25000
+
+    Total          250               50000
+
+    2. A grower's exact share is 45800 g x their claims / 50000.
+
+    Grower  Claims (g)  Rounded down (g)  Fraction lost
+    Ana          25000             22900              0
+    Bo           25000             22900              0
+
+    Total        50000             45800
+
+    3. Every share came out whole, so nothing is left over.
+
+    4. Each grower's share is:
+
+    Grower  Share (g)
+    Ana         22900
+    Bo          22900
+
+    Total       45800
+
+    5. The mill's toll, rounded down, and the oil already taken come off each share.
+       A litre of oil counts as 916 g.
+
+    Grower  Share (g)  Toll (%)  Toll (g)  Taken (g)  Due (g)
+    Ana         22900         0         0      22900        0
+    Bo          22900         0         0      22900        0
+
+    Total       45800                   0      45800        0
+
+    6. The 0 g left in the tank covers what the growers are due.
+
+    7. Pour from the tank:
+
+    Grower    Pour (g)  Still owed (g)  Owes back (g)
+    Ana              0               0              0
+    Bo               0               0              0
+
+    The mill         0               0              0
+    Total            0               0              0
+
+    """
+  expect_run(file, CommandResult { exit_code: 0, stdout })
+}
+
+test "volumes that weigh a gram more than the tank are refused" with scenarios {
+  file = """
+    tank, 45799 g
+    Ana, 125 kg, 20%
+    Bo, 125 kg, 20%
+    Ana, took, 25 L
+    Bo, took, 25 L
+    """
+  problem = "the oil taken adds up to 45800 g, more than the tank's 45799 g"
+  expect_run(file, refusal(problem))
+}
+
+test "a volume that may have a point between thousands is refused" with scenarios {
+  file = """
+    tank, 45.8 kg
+    Ana, 125 kg, 20%
+    Bo, 125 kg, 20%
+    Ana, took, 1.250 L
+    """
+  problem = `line 4: the volume "1.250 L" can be read in two ways: write 1250 L or 1250 ml`
+  expect_run(file, refusal(problem))
+}
+
+test "a volume in ml has no decimals" with scenarios {
+  file = """
+    tank, 45.8 kg
+    Ana, 125 kg, 20%
+    Bo, 125 kg, 20%
+    Ana, took, 5 L
+    Bo, took, 750.5 ml
+    """
+  problem = `line 5: can't read the weight or volume "750.5 ml": `
+    + "write it to the gram or millilitre, as in 4.58 kg, 4580 g, 5 L or 750 ml"
+  expect_run(file, refusal(problem))
+}
+
+test "the tank can't be a volume" with scenarios {
+  file = """
+    Ana, 125 kg, 20%
+    Bo, 125 kg, 20%
+    tank, 50 L
+    Ana, took, 5 L
+    """
+  problem = `line 3: can't read the weight "50 L": write it to the gram, as in 412.5 kg or 412500 g`
+  expect_run(file, refusal(problem))
+}
