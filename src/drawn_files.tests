@@ -134,6 +134,10 @@ fn Style.weight(self, grams: Int) -> Text {
   }
 }
 
+fn Style.volume(self, millilitres: Int) -> Text {
+  @weight(millilitres).replace("KG", "L").replace("kg", "l").replace("g", "ml")
+}
+
 fn Style.percentage(self, oil: Int) -> Text {
   "{@number(oil / 10_000, (oil % 10_000).zero_pad(4))}{@before_units.text}%"
 }
@@ -258,14 +262,16 @@ pub data Toll { rate: PartsPerMillion, style: Style }
 
 // `load` picks the delivery whose grower this is, so that every name has one.
 pub data OwnToll { load: u8, toll: Toll }
-pub data Taking { load: u8, wanted: TankGrams, style: Style }
+pub type Measure = grams | millilitres
+pub data Taking { load: u8, wanted: TankGrams, measure: Measure, style: Style }
 
 // A file with tolls and takings, and nothing wrong in it.
 pub data SettledFile { file: File, mill_toll: Toll?, tolls: List<OwnToll>, takings: List<Taking> }
 
-pub type Term = mill_toll(Toll) | toll(Grower, Toll) | taking(Grower, Int, Style)
+pub type Term = mill_toll(Toll) | toll(Grower, Toll) | taking(Grower, Int, Measure, Style)
 
 // A grower's second toll is left out, and a taking is cut down to fit in what's left of the tank.
+// A millilitre weighs less than a gram, so that does for volumes too.
 pub fn SettledFile.terms(self) -> List<Term> {
   growers = @file.loads().map(load => load.grower)
   if growers.is_empty() { return [] }
@@ -279,9 +285,10 @@ pub fn SettledFile.terms(self) -> List<Term> {
   }
 
   for taking in @takings {
-    grams = taking.wanted % (left + 1)
-    terms.push(:taking(growers[Int(taking.load) % growers.size], grams, taking.style))
-    left -= grams
+    grower = growers[Int(taking.load) % growers.size]
+    amount = taking.wanted % (left + 1)
+    terms.push(:taking(grower, amount, taking.measure, taking.style))
+    left -= amount
   }
 
   terms
@@ -301,8 +308,10 @@ pub fn Term.text(self) -> Text {
       style.line([style.word("mill toll"), style.percentage(rate)])
     :toll(grower, Toll { rate, style }) =>
       style.line([style.grower(grower), style.word("toll"), style.percentage(rate)])
-    :taking(grower, grams, style) =>
-      style.line([style.grower(grower), style.word("took"), style.weight(grams)])
+    :taking(grower, amount, measure, style) => {
+      cell = if measure is :grams { style.weight(amount) } else { style.volume(amount) }
+      style.line([style.grower(grower), style.word("took"), cell])
+    }
   }
 }
 

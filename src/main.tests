@@ -385,10 +385,21 @@ test "tolls and takings leave parts 1 to 4 and the warnings as they were" (drawn
 // Returns all of the statement from part 5 on.
 fn settlement_in(result: CommandResult) -> Text { result.stdout.cut_text("\n5. ").1 else "" }
 
+fn model_taken(grower: Grower, terms: [Term]) -> Int {
+  var grams = 0, millilitres = 0
+  for term in terms {
+    if term is :taking(taker, amount, measure, _) and taker == grower {
+      if measure is :grams { grams += amount } else { millilitres += amount }
+    }
+  }
+
+  grams + (millilitres.mul_div(916, 1000, :half_up) else panic("it's less than the volume"))
+}
+
 test "what's poured and taken is the whole tank, and what's still owed is owed back" (
   drawn: SettledFile,
 ) with scenarios {
-  taken = drawn.terms().sum(term => if term is :taking(_, grams, _) { grams } else { 0 })
+  taken = Grower.all.sum(grower => model_taken(grower, drawn.terms()))
   with_tool(() => {
     result = run_on(drawn.file.text_with(drawn.terms()))
     if drawn.terms().is_empty() or model_shares(drawn.file.tank, drawn.file.loads()).is_empty() {
@@ -403,6 +414,27 @@ test "what's poured and taken is the whole tank, and what's still owed is owed b
     total = rows.pop() else panic("part 7 has no total")
     for column in 0..3 { expect rows.sum(row => row[column]) == total[column] }
     expect total[0] + taken == drawn.file.tank and total[1] == total[2]
+  })
+}
+
+test "two tins of 125 ml are settled as one of 250 ml" with scenarios {
+  file = "tank, 229 g\nAna, 1 kg, 20%\nBo, 1 kg, 20%\n"
+  with_tool(() => {
+    whole = run_on("{file}Ana, took, 250 ml")
+    expect whole.exit_code == 0 and whole.stdout.contains("6. The 0 g left in the tank")
+    expect run_on("{file}Ana, took, 125 ml\nAna, took, 125 ml") == whole
+  })
+}
+
+test "a volume of nothing adds only the line about litres" with scenarios {
+  file = "tank, 900 g\nAna, 5 kg, 10%\nAna, took, "
+  with_tool(() => {
+    weighed = run_on("{file}0 kg").stdout
+    expect not weighed.contains("litre")
+    expect run_on("{file}0 L").stdout == weighed.replace(
+      "off each share.\n",
+      "off each share.\n   A litre of oil counts as 916 g.\n",
+    )
   })
 }
 
@@ -427,9 +459,9 @@ test "split deliveries and takings give the same settlement" (drawn: SettledFile
   }
 
   for term in drawn.terms() {
-    if term is :taking(grower, grams, style) {
-      terms.insert(0, :taking(grower, cut % (grams + 1), style))
-      terms.push(:taking(grower, grams - cut % (grams + 1), style))
+    if term is :taking(grower, amount, measure, style) {
+      terms.insert(0, :taking(grower, cut % (amount + 1), measure, style))
+      terms.push(:taking(grower, amount - cut % (amount + 1), measure, style))
     } else {
       terms.push(term)
     }
@@ -451,7 +483,7 @@ test "a second toll or a name with no delivery is reported, however it's written
     match term {
       :mill_toll(toll) => terms.push(:mill_toll(drawn_files.Toll { ..toll, style }))
       :toll(grower, toll) => terms.push(:toll(grower, drawn_files.Toll { ..toll, style }))
-      :taking(_, _, _) => continue
+      :taking(_, _, _, _) => continue
     }
 
     problems.push("line {above + terms.size}: this toll was already given on line {above + at + 1}")
@@ -460,7 +492,8 @@ test "a second toll or a name with no delivery is reported, however it's written
   for grower in Grower.all {
     if drawn.file.loads().any(load => load.grower == grower) { continue }
     for term in [
-      Term.taking(grower, 0, style),
+      Term.taking(grower, 0, :grams, style),
+      :taking(grower, 0, :millilitres, style),
       :toll(grower, drawn_files.Toll { rate: 0, style }),
     ] {
       terms.push(term)

@@ -227,7 +227,8 @@ test "every toll and taking is read as it was meant, however it's written" (draw
   terms = drawn.terms().map(term => match term {
     :mill_toll(toll) => Term.mill_toll(toll.rate)
     :toll(grower, toll) => Term.toll(grower.key, toll.rate)
-    :taking(grower, grams, _) => Term.taking(grower.key, :weight(grams))
+    :taking(grower, grams, :grams, _) => Term.taking(grower.key, :weight(grams))
+    :taking(grower, millilitres, :millilitres, _) => Term.taking(grower.key, :volume(millilitres))
   })
 
   expect parse(drawn.file.text_with(drawn.terms()))
