@@ -49,6 +49,15 @@ found=$(awk '
 grep -qF "doesn't cover" settlement.txt
 sort settled.txt | "$PROGRAM" - | cmp - settlement.txt
 
+# The same with each taking in litres. A grower's twenty come to 87340020 ml, or 80003458.32 g, and
+# 5,000 growers took that much. Rounding each line would make it 80003460 g.
+sed 's/took, 4000001 g/took, 4367.001 L/' settled.txt | "$PROGRAM" - > litres.txt
+sed 's/4000001 g$/0 g/' settled.txt > weighed.txt
+awk 'BEGIN { for (i = 0; i < 5000; i++) printf "Grower%d, took, 80003458 g\n", i }' >> weighed.txt
+"$PROGRAM" weighed.txt > out
+grep -qxF "   A litre of oil counts as 916 g." litres.txt
+grep -vF "A litre of oil" litres.txt | cmp - out
+
 # Warnings that can't be written change neither the statement nor the exit code.
 printf 'tank, 9 g\nAna, 5 kg, 81%%\n' > unlikely.txt
 "$PROGRAM" unlikely.txt > out 2>&-
