@@ -129,14 +129,16 @@ fn open_accounts(tank: Grams, division: Division, terms: [Term]) -> List<Account
   claim if succeeds { are_accounts_for(result, division, terms) }
 
   ledger = gather(terms)
-  taken = division.shares.sum(share => ledger.grams_taken(share.basis.grower))
+  shares = division.by_name()
+  takings = shares.map(share => ledger.grams_taken(share.basis.grower))
+  taken = takings.sum()
   if taken > tank { fail Overdrawn { taken, tank } }
 
-  division.by_name().map(share => Account {
-    grower: share.basis.grower,
-    share: Grams(share.grams()),
-    rate: ledger.tolls.get(share.basis.grower) else ledger.mill_toll,
-    taken: Grams(ledger.grams_taken(share.basis.grower)),
+  List.filled_by(shares.size, at => Account {
+    grower: shares[at].basis.grower,
+    share: Grams(shares[at].grams()),
+    rate: ledger.tolls.get(shares[at].basis.grower) else ledger.mill_toll,
+    taken: Grams(takings[at]),
   })
 }
 
