@@ -67,13 +67,13 @@ pub fn read_name(cell: Str) -> Name {
   Name { key: unicode.nfd(unicode.name_key(spelling)), spelling }
 }
 
-// From 1.000 kg to 9.999 kg, in any capitals, and with or without a + or a space before the unit.
-pub spec fn has_two_readings(cell: Str) -> Bool {
-  any grams in 1000..=9999 {
+// From 1.000 to 9.999 of `unit`, in any capitals, and with or without a + or a space before it.
+pub spec fn has_two_readings(cell: Str, unit: Str) -> Bool {
+  any thousandths in 1000..=9999 {
     any sign in ["", "+"] {
       any gap in ["", " "] {
         unicode.trim(cell).bytes.lower_ascii()
-          == sign.bytes + fixed_point_text(grams, 3) + gap.bytes + "kg".bytes
+          == sign.bytes + fixed_point_text(thousandths, 3) + gap.bytes + unit.bytes
       }
     }
   }
@@ -81,7 +81,8 @@ pub spec fn has_two_readings(cell: Str) -> Bool {
 
 // The unit is required, since a guess could be wrong by a factor of a thousand.
 pub fn read_weight(cell: Str) -> Grams {
-  claim if has_two_readings(cell) { fails }
+  claim if has_two_readings(cell, "kg") { fails }
+  claim if unicode.trim(cell).bytes.last() is some('l' | 'L') { fails }  // It's never a volume.
 
   // Any other that's written in full is read exactly, in either unit, ignoring outer spaces.
   claim every grams: Grams {
@@ -106,13 +107,32 @@ pub fn read_weight(cell: Str) -> Grams {
 
 // True of every weight, even one that can't be read, so long as it has its unit.
 pub fn ends_in_unit(cell: Str) -> Bool {
-  claim if has_two_readings(cell) or read_weight(cell) returns _ { result }
+  claim if has_two_readings(cell, "kg") or read_weight(cell) returns _ { result }
 
   unicode.trim(cell).bytes.last() is some('g' | 'G')
 }
 
 // Only a taking may be a volume. Both of a volume's units end in L, and neither of a weight's does.
 pub fn read_taking(cell: Str) -> Quantity {
+  claim if has_two_readings(cell, "kg") or has_two_readings(cell, "l") { fails }
+
+  // A weight is read as it is on any other line, and nothing else is taken for one.
+  claim if read_weight(cell) returns grams { succeeds and result == :weight(grams) }
+  claim if succeeds and result is :weight(grams) {
+    read_weight(cell) returns read and read == grams
+  }
+
+  // Any other volume that's written in full is read exactly, in either unit.
+  claim every millilitres: Millilitres {
+    if unicode.trim(cell) == "{millilitres} ml" { succeeds and result == :volume(millilitres) }
+  }
+
+  claim every millilitres: Millilitres {
+    if unicode.trim(cell).bytes == fixed_point_text(millilitres, 3) + " L".bytes {
+      if 1000 <= millilitres <= 9999 { fails } else { succeeds and result == :volume(millilitres) }
+    }
+  }
+
   written = unicode.trim(cell)
   if written.bytes.last() is some('l' | 'L') { return :volume(read_volume(written)) }
 
@@ -152,6 +172,14 @@ fn parse_grams(written: Str) -> Int? {
 }
 
 fn parse_millilitres(written: Str) -> Int? {
+  claim every millilitres: Millilitres {
+    if written == "{millilitres} ml" { result == millilitres }
+  }
+
+  claim every millilitres: Millilitres {
+    if written.bytes == fixed_point_text(millilitres, 3) + " l".bytes { result == millilitres }
+  }
+
   if written.strip_suffix("ml") is some(millilitres) {
     return decimal.read_entered(trim_number(millilitres), 0)
   }

@@ -478,13 +478,18 @@ pub fn parse(text: Str) -> Pressing {
   Pressing { tank, deliveries, terms, warnings }
 }
 
-// A file is never accepted if a tank, a delivery or a taking in it has a weight like 1.250 kg.
+// A file is never accepted if a tank, a delivery or a taking in it has a weight like 1.250 kg,
+// or a taking has a volume like 1.250 L.
 pub proof fn two_readings_are_never_divided(text: Str, at: Int) {
   require 0 <= at < written_lines(text).size
   require split_line(written_lines(text)[at]) returns :cells(row)
-    and ((row.size >= 2 and cells.has_two_readings(row[1]))
-      or (row.size >= 3 and key_of(row[1]) == "took" and cells.has_two_readings(row[2])))
+    and ((row.size >= 2 and cells.has_two_readings(row[1], "kg"))
+      or (row.size >= 3
+        and key_of(row[1]) == "took"
+        and (cells.has_two_readings(row[2], "kg") or cells.has_two_readings(row[2], "l"))))
   claim not (parse(text) returns _)
+
+  if read_line(written_lines(text)[at]) returns line { prove line is :bad(_, _) }
 }
 
 // Shuffling a file's lines changes neither whether it's accepted nor anyone's share.

@@ -111,6 +111,11 @@ fn gather(terms: [Term]) -> Ledger {
       ledger.tolls.has(grower) == terms[..at].any(done => done is :toll(name, _) and name == grower)
     }
 
+    // So no grower's total can overflow.
+    invariant every grower: Text {
+      0 <= (ledger.milligrams_taken.get(grower) else 0) <= at * 1000 * pressing.max_grams
+    }
+
     match term {
       :mill_toll(rate) => ledger.mill_toll = rate
       :toll(grower, rate) => ledger.tolls[grower] = rate
@@ -132,8 +137,12 @@ fn open_accounts(tank: Grams, division: Division, terms: [Term]) -> List<Account
   shares = division.by_name()
   takings = shares.map(share => ledger.grams_taken(share.basis.grower))
   taken = takings.sum()
+  proof sums_agree(takings, shares, grams => grams, share => taken_by(share.basis.grower, terms))
+  proof permutation_sum(shares, division.shares, share => taken_by(share.basis.grower, terms))
   if taken > tank { fail Overdrawn { taken, tank } }
 
+  prove every grams in takings { grams >= 0 }
+  prove every at in 0..takings.size { 0 <= takings[at] <= taken }
   List.filled_by(shares.size, at => Account {
     grower: shares[at].basis.grower,
     share: Grams(shares[at].grams()),
@@ -248,6 +257,19 @@ pub fn settle(tank: Grams, division: Division, terms: [Term]) -> Settlement {
       == tank
   }
 
+  // However many lines it's on, nobody is charged for over half a gram more or less than they took.
+  claim if succeeds {
+    every account in result.accounts {
+      -500 < 1000 * account.taken - milligrams_taken_by(account.grower, terms) <= 500
+    }
+  }
+
+  // Every taking is some account's, so none is lost.
+  claim if succeeds {
+    result.accounts.sum(account => milligrams_taken_by(account.grower, terms))
+      == all_milligrams_taken(terms)
+  }
+
   // Nobody is poured more than they're due.
   claim if succeeds {
     every payout in result.payouts { payout.poured <= max(payout.due, 0) }
@@ -311,6 +333,12 @@ proof fn only_effects_matter(tank: Grams, division: Division, a: [Term], b: [Ter
   require rates_agree(a), have_same_effect(a, b)
   claim if settle(tank, division, a) returns first { settle(tank, division, b) == first }
 
+  sum_same(
+    division.shares,
+    share => taken_by(share.basis.grower, a),
+    share => taken_by(share.basis.grower, b),
+  )
+  prove all_taken(division, a) == all_taken(division, b)
   if settle(tank, division, a) returns first {
     if settle(tank, division, b) returns second {
       prove every at, account in first.accounts { account.rate == second.accounts[at].rate } by {
@@ -372,6 +400,24 @@ pub proof fn splitting_changes_nothing(
   prove every term in terms { term is :taking(_, _) or split.has(term) }
 
   only_effects_matter(tank, division, terms, split)
+}
+
+// If every taking was weighed, nothing is rounded.
+pub proof fn weights_are_counted_exactly(grower: Text, terms: [Term]) {
+  require every term in terms { term is not :taking(_, :volume(_)) }
+  claim taken_by(grower, terms)
+    == terms.sum(term => if term is :taking(name, :weight(grams)) and name == grower {
+      grams
+    } else {
+      0
+    })
+
+  prove milligrams_taken_by(grower, terms)
+    == 1000 * terms.sum(term => if term is :taking(name, :weight(grams)) and name == grower {
+      grams
+    } else {
+      0
+    })
 }
 
 // Every gram of the tank is in one account's share, and every taking is in one account.
