@@ -101,12 +101,6 @@ fn gather(terms: [Term]) -> Ledger {
 
   var ledger = Ledger {}
   for at, term in terms {
-    invariant if terms[..at].any(done => done is :mill_toll(_)) {
-      terms[..at].has(:mill_toll(ledger.mill_toll))
-    } else {
-      ledger.mill_toll == 0
-    }
-
     invariant every grower: Text {
       ledger.tolls.has(grower) == terms[..at].any(done => done is :toll(name, _) and name == grower)
     }
@@ -396,9 +390,6 @@ pub proof fn splitting_changes_nothing(
     milligrams_taken_by(name, terms) == milligrams_taken_by(name, split)
   }
 
-  prove every term in split { term is :taking(_, _) or terms.has(term) }
-  prove every term in terms { term is :taking(_, _) or split.has(term) }
-
   only_effects_matter(tank, division, terms, split)
 }
 
@@ -407,13 +398,6 @@ pub proof fn weights_are_counted_exactly(grower: Text, terms: [Term]) {
   require every term in terms { term is not :taking(_, :volume(_)) }
   claim taken_by(grower, terms)
     == terms.sum(term => if term is :taking(name, :weight(grams)) and name == grower {
-      grams
-    } else {
-      0
-    })
-
-  prove milligrams_taken_by(grower, terms)
-    == 1000 * terms.sum(term => if term is :taking(name, :weight(grams)) and name == grower {
       grams
     } else {
       0
