@@ -37,7 +37,8 @@ pub fn Mistake.message(self) -> Text {
       + "write it to the gram or millilitre, as in 4.58 kg, 4580 g, 5 L or 750 ml"
     :ambiguous_volume(cell, figure) =>
       "the volume \"{cell}\" can be read in two ways: write {figure} L or {figure} ml"
-    :impossible_volume(cell) => "the volume \"{cell}\" is impossible: it must be from 0 to {pressing.max_millilitres / 1000} L"
+    :impossible_volume(cell) => "the volume \"{cell}\" is impossible: "
+      + "it must be from 0 to {pressing.max_millilitres / 1000} L"
     :missing_test => "the test result is missing"
     :unreadable_test(cell) =>
       "can't read the test result \"{cell}\": write it as in 18.25%, with up to 4 decimals"
