@@ -44,3 +44,54 @@ give each grower 45000 g.
 - Takings are rounded before they're compared with the tank. Two growers who took 125 ml each from a
   tank of 229 g took just 229 g, but are refused for 230 g.
 - `--help` to a full disk exits with 101, which README.md doesn't list.
+
+## 6 January 2027, a second review, at a92b408
+
+**One small bug,** which moves a gram in a tie.
+
+### Bug: an accented Greek or Cyrillic letter comes before its plain one, and wins the tie
+
+    tank, 90001 g
+    Οδυσσέας, 250 kg, 18%
+    Όλγα, 250 kg, 18%
+
+- **The right answer** is 45001 g for Οδυσσέας, listed first, and 45000 g for Όλγα. A tie goes to
+  the earlier name, and NOTES.md says that "an accented letter comes just after its plain one". With
+  Oscar and Ólafur, the program does give the gram to Oscar.
+- **The program** lists Όλγα first, and gives her 45001 g and Οδυσσέας 45000 g.
+
+It also puts Άννα before Αθηνά, Йордан before Иван and Ёлкин before Егор, and a tie in part 6 goes
+the same way. When followed by a letter of their own alphabet, all 96 Greek and 26 Cyrillic accented
+letters that were tried came too early, and none of the 251 Latin ones did.
+
+### Tried, on the built program
+- About 3,900 random files that were accepted before litres (f278698) or before tolls (6607964).
+  Each gets the same statement and warnings today, from README.md's release build too.
+- Every Unicode character, inside a name and at its start. Each name is refused by its line, or gets
+  its own row and the right share, among 1.1 million growers (8 s).
+- About 70 lines with decimal commas, other separators, ditto marks, other comment marks, quotes
+  inside names, and figures that would wrap around.
+- Stop signals while it reads, prints and warns. It never divides half a file or exits with 0.
+- A terminal for input and output, slow and non-blocking pipes, suspending it, a file that's
+  replaced while it's read, and odd file names.
+- 200,000 each of accents on one letter, quotes, empty cells, over-wide names, repeated tolls and
+  takings with no delivery (each under 3 s).
+
+### For the owner to decide
+These break no written rule, but can cost someone oil, and get no warning. Each file also has the
+line `Bo, 250 kg, 18%`.
+
+1. **An Arabic or Hebrew name can turn its row around.** With `tank, 90 kg`, 250 kg at 18% from such
+   a grower, and a taking of 50 kg, their row in part 7 is rightly `NAME 0 0 5000`: pour nothing,
+   and 5000 g is owed back. Laid out by Unicode's rules for right-to-left text, it's
+   `5000 0 0 NAME` under the same headings, which reads as 5000 g to pour. That was seen with the
+   FriBiDi library, and not on a screen. A left-to-right mark after the name doesn't help.
+2. **A decimal comma can pass for the comma after a name.** With `tank, 90 kg`, `Ana 412,5 kg, 18%`
+   is 5 kg from a grower called "Ana 412", who gets 1765 g in place of 56038 g.
+3. **A ditto mark is a grower, and so is a line that's struck out without `#`.** With `tank, 90 kg`,
+   each of `”, 250 kg, 18%`, a spreadsheet's `"""",250 kg,18%` and `// Bo, 250 kg, 18%` gets half.
+4. **The help doesn't say that the tank's line includes what was taken,** though README.md does, and
+   the statement calls it "Oil in the tank". With `Ana, 250 kg, 18%`, `Ana, took, 10 kg` and what's
+   left written as `tank, 80 kg`, each grower is poured 5000 g too little, and 10 kg stays behind.
+5. **The tank isn't compared with the claims.** With `Ana, 250 kg, 18%`, the tests find 90 kg of
+   oil, but `tank, 90 g`, `tank, 9 kg` and `tank, 490 kg` all pass.
