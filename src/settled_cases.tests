@@ -2,7 +2,7 @@
 import server/scenarios { CommandResult, run_command }
 import ./main
 
-fn expect_run(file: Str, expected: CommandResult) {
+pub fn expect_run(file: Str, expected: CommandResult) {
   scenarios.run(main.main, autostart: false, files: [("pressing.txt", file.bytes)], () => {
     expect run_command("pressing.txt") == expected
     expect run_command("-", input: file) == expected

@@ -1,0 +1,107 @@
+// The owner's own cases for how names are printed and ordered, each with its whole statement.
+import server/scenarios { CommandResult }
+import ./settled_cases { expect_run }
+
+test "an Arabic name has a left-to-right mark on each side, in every table" with scenarios {
+  file = """
+    tank, 90 kg
+    Bo, 250 kg, 18%
+    سمير, 250 kg, 18%
+    سمير, took, 50000 g
+    """
+  stdout = """
+    Oil in the tank: 90000 g
+
+    1. Each delivery claims its weight times its tested oil content.
+
+    Grower  Fruit (kg)  Oil (%)  Claim (g)
+    Bo             250       18      45000
+    \u{200e}سمير\u{200e}           250       18      45000
+
+    Total          500               90000
+
+    2. A grower's exact share is 90000 g x their claims / 90000.
+
+    Grower  Claims (g)  Rounded down (g)  Fraction lost
+    Bo           45000             45000              0
+    \u{200e}سمير\u{200e}         45000             45000              0
+
+    Total        90000             90000
+
+    3. Every share came out whole, so nothing is left over.
+
+    4. Each grower's share is:
+
+    Grower  Share (g)
+    Bo          45000
+    \u{200e}سمير\u{200e}        45000
+
+    Total       90000
+
+    5. The mill's toll, rounded down, and the oil already taken come off each share.
+
+    Grower  Share (g)  Toll (%)  Toll (g)  Taken (g)  Due (g)
+    Bo          45000         0         0          0    45000
+    \u{200e}سمير\u{200e}        45000         0         0      50000    -5000
+
+    Total       90000                   0      50000    40000
+
+    6. The 40000 g left in the tank doesn't cover what the growers are due.
+       A grower's exact part is 40000 g x their due / 45000, rounded as in 2 and 3.
+
+    Grower  Due (g)  Rounded down (g)  Fraction lost  Leftover (g)
+    Bo        45000             40000              0             0
+
+    Total     45000             40000                            0
+
+    7. Pour from the tank:
+
+    Grower    Pour (g)  Still owed (g)  Owes back (g)
+    Bo           40000            5000              0
+    \u{200e}سمير\u{200e}             0               0           5000
+
+    The mill         0               0              0
+    Total        40000            5000           5000
+
+    """
+  expect_run(file, CommandResult { exit_code: 0, stdout })
+}
+
+test "the marks around a Hebrew name don't widen its column" with scenarios {
+  file = """
+    tank, 90 kg
+    דוד אברהם, 300 kg, 20%
+    Bo, 250 kg, 16%
+    """
+  stdout = """
+    Oil in the tank: 90000 g
+
+    1. Each delivery claims its weight times its tested oil content.
+
+    Grower     Fruit (kg)  Oil (%)  Claim (g)
+    Bo                250       16      40000
+    \u{200e}דוד אברהם\u{200e}         300       20      60000
+
+    Total             550              100000
+
+    2. A grower's exact share is 90000 g x their claims / 100000.
+
+    Grower     Claims (g)  Rounded down (g)  Fraction lost
+    Bo              40000             36000              0
+    \u{200e}דוד אברהם\u{200e}       60000             54000              0
+
+    Total          100000             90000
+
+    3. Every share came out whole, so nothing is left over.
+
+    4. Each grower takes home:
+
+    Grower     Share (g)
+    Bo             36000
+    \u{200e}דוד אברהם\u{200e}      54000
+
+    Total          90000
+
+    """
+  expect_run(file, CommandResult { exit_code: 0, stdout })
+}
