@@ -102,10 +102,24 @@ type Paper { paragraphs: List<Text> }
 
 fn Paper.next(edit self) -> Text { @paragraphs.remove(0) }
 
+fn needs_marks(text: Str) -> Bool {
+  ranges = [(0x590, 0x8ff), (0xfb1d, 0xfdff), (0xfe70, 0xfefc)]
+  text.chars.any(c => ranges.any(((first, last)) => first <= Int(c) <= last))
+}
+
+// A cell that could turn its row around has a mark directly on each side, and no other has any.
+fn without_marks(cell: Str) -> Text {
+  visible = cell.replace("\u{200e}", "")
+  expect cell == if needs_marks(visible) { "\u{200e}{visible}\u{200e}" } else { visible }
+  visible
+}
+
 // Returns the cells of each row, leaving out the empty ones.
 fn Paper.next_rows(edit self) -> Rows {
   @next().lines().map(line => {
-    line.split_text("  ").filter(cell => not cell.is_blank()).map(cell => "{cell.trim()}")
+    line.split_text("  ")
+      .filter(cell => not cell.is_blank())
+      .map(cell => without_marks(cell.trim()))
   })
 }
 
@@ -495,4 +509,33 @@ test "a row is only long if its own name is" (
   for line in write(tank, deliveries, [], division, none).lines() {
     expect line.size - line.count("Q") <= 150
   }
+}
+
+// These are at each end of the ranges that get marks, just outside them, and in everyday names.
+const name_chars = "a1Ωñ李سא\u{5b8}\u{58f}\u{590}\u{8ff}\u{900}\u{fb1c}\u{fb1d}\u{fdff}\u{fe10}"
+  + "\u{fe6f}\u{fe70}\u{fefc}\u{fefd}\u{10800}\u{1e900}"
+
+// Returns a statement with all seven tables, once every figure and mark in it has been checked.
+fn statement_naming(name: Str) -> Text {
+  deliveries = [name, "bo", "سمير"].map(grower => {
+    Delivery { grower, spelling: grower, fruit: 1000, oil: 180_000 }
+  })
+
+  terms: List<Term> = [:taking("bo", :weight(300))]
+  check_every_figure(541, deliveries, terms)
+  division = pressing.divide(541, deliveries)
+  write(541, deliveries, terms, division, settlement.settle(541, division, terms))
+}
+
+test "every table marks just the right-to-left names, however wide they are" {
+  c = each(name_chars.char_list())
+  filler = "x".repeat(each(0, 58, 59, 60, 61))
+  for name in ["{c}{filler}", "{filler}{c}", "({c} 2){filler}"] { _ = statement_naming(name) }
+}
+
+test "the marks take no width, even on the widest name that's lined up" {
+  size = each(1..=62)
+  (arabic, armenian) = ("ا".repeat(size), "ա".repeat(size))
+  expect statement_naming(arabic).replace("\u{200e}{arabic}\u{200e}", armenian)
+    == statement_naming(armenian)
 }
