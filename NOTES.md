@@ -50,7 +50,8 @@
 - Part 5's decimals go by the rates that it shows, so a `mill toll` that nobody pays adds none.
 - No grower can be called "tank", or have a name that begins with `#` or has a control character.
 - Invisible characters are dropped from a name, and from either end of any line. That includes a
-  byte order mark, on whichever line it is.
+  byte order mark, on whichever line it is, and the Arabic letter mark (U+061C), which therefore
+  earns a name no left-to-right marks.
 - Names are in Unicode order, ignoring capitals, so "Plot 10" comes before "Plot 2". An accented
   letter comes just after its plain one, so "Álvarez" is between "Azzurra" and "Bruno". A letter
   with a stroke, such as Ø or Ł, comes after Z.

@@ -284,13 +284,25 @@ fn line_up(take rows: Rows) -> Text {
   var text = ""
   for at, line in aligned.lines() {
     if wide_names.get(at) is some(name) {
-      text.add("{name}  {line.trim_start()}\n")
+      text.add("{marked(name)}  {line.trim_start()}\n")
     } else {
-      text.add("{line}\n")
+      // The marks go on last, since `format_table` drops them.
+      name = rows[at].first() else ""
+      figures = line.strip_prefix(name) else panic("a row begins with its name")
+      text.add("{marked(name)}{figures}\n")
     }
   }
 
   text
+}
+
+// Without a left-to-right mark on each side, an Arabic or Hebrew name would turn its row around.
+fn marked(name: Str) -> Text {
+  if name.chars.any(c => is_right_to_left(c)) { "\u{200e}{name}\u{200e}" } else { name }
+}
+
+fn is_right_to_left(c: Char) -> Bool {
+  c is '\u{590}'..='\u{8ff}' | '\u{fb1d}'..='\u{fdff}' | '\u{fe70}'..='\u{fefc}'
 }
 
 // Shows a column of counts as decimals that line up, without zeros that all of them end in.
