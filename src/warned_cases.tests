@@ -1,0 +1,100 @@
+// The owner's own cases for slips that are warned of, each with the whole of its statement.
+import server/scenarios { CommandResult }
+import ./settled_cases { expect_run }
+
+const far_tank = "oilshare: warning: the tank is far from the oil that the tests found, "
+  + "so check the weights and their units\n"
+
+test "a tank just under half the claims is divided, with a warning" with scenarios {
+  file = """
+    tank, 44999 g
+    Ana, 250 kg, 18%
+    Bo, 250 kg, 18%
+    """
+  stdout = """
+    Oil in the tank: 44999 g
+
+    1. Each delivery claims its weight times its tested oil content.
+
+    Grower  Fruit (kg)  Oil (%)  Claim (g)
+    Ana            250       18      45000
+    Bo             250       18      45000
+
+    Total          500               90000
+
+    2. A grower's exact share is 44999 g x their claims / 90000.
+
+    Grower  Claims (g)  Rounded down (g)  Fraction lost
+    Ana          45000             22499            1/2
+    Bo           45000             22499            1/2
+
+    Total        90000             44998
+
+    3. That leaves 1 g. The largest fractions lost get one gram apiece.
+       There was an exact tie for the last gram, settled in order of name.
+
+    Grower  Fraction lost  About  Leftover (g)
+    Ana               1/2  0.500             1
+    Bo                1/2  0.500             0
+
+    Total                                    1
+
+    4. Each grower takes home:
+
+    Grower  Share (g)
+    Ana         22500
+    Bo          22499
+
+    Total       44999
+
+    """
+  stderr = far_tank
+  expect_run(file, CommandResult { exit_code: 0, stdout, stderr })
+}
+
+test "a tank just over one and a half times the claims is divided, with a warning" with scenarios {
+  file = """
+    tank, 135001 g
+    Ana, 250 kg, 18%
+    Bo, 250 kg, 18%
+    """
+  stdout = """
+    Oil in the tank: 135001 g
+
+    1. Each delivery claims its weight times its tested oil content.
+
+    Grower  Fruit (kg)  Oil (%)  Claim (g)
+    Ana            250       18      45000
+    Bo             250       18      45000
+
+    Total          500               90000
+
+    2. A grower's exact share is 135001 g x their claims / 90000.
+
+    Grower  Claims (g)  Rounded down (g)  Fraction lost
+    Ana          45000             67500            1/2
+    Bo           45000             67500            1/2
+
+    Total        90000            135000
+
+    3. That leaves 1 g. The largest fractions lost get one gram apiece.
+       There was an exact tie for the last gram, settled in order of name.
+
+    Grower  Fraction lost  About  Leftover (g)
+    Ana               1/2  0.500             1
+    Bo                1/2  0.500             0
+
+    Total                                    1
+
+    4. Each grower takes home:
+
+    Grower  Share (g)
+    Ana         67501
+    Bo          67500
+
+    Total      135001
+
+    """
+  stderr = far_tank
+  expect_run(file, CommandResult { exit_code: 0, stdout, stderr })
+}
