@@ -52,10 +52,15 @@ fn refuse(problems: [Text]) -> Exit {
   :bad_pressing
 }
 
+table describe(doubt: pressing.TankDoubt) -> Str {
+  :outweighs_fruit => "the oil weighs more than all the fruit"
+  :far_from_claims => "the tank is far from the oil that the tests found"
+}
+
 fn warn(file: pressing_file.Pressing) {
   for warning in file.warnings { report("warning: {warning.message()}") }
-  if file.tank > file.deliveries.sum(delivery => Int(delivery.fruit)) {
-    report("warning: the oil weighs more than all the fruit, so check the weights and their units")
+  if pressing.doubt_tank(file.tank, file.deliveries) is some(doubt) {
+    report("warning: {describe(doubt)}, so check the weights and their units")
   }
 }
 

@@ -107,6 +107,47 @@ test "more oil than fruit is divided, with a warning" with scenarios {
   })
 }
 
+const heavy_tank = "oilshare: warning: the oil weighs more than all the fruit, "
+  + "so check the weights and their units\n"
+
+const far_tank = "oilshare: warning: the tank is far from the oil that the tests found, "
+  + "so check the weights and their units\n"
+
+test "a tank that's far from the claims gets one warning, whatever was taken" with scenarios {
+  (tank, warning) = each(
+    ("0 g", far_tank),
+    ("90 g", far_tank),
+    ("9 kg", far_tank),
+    ("45 kg", ""),
+    ("135 kg", ""),
+    ("490 kg", far_tank),
+    ("500 kg", far_tank),
+    ("500001 g", heavy_tank),
+  )
+  taking = each("", "Ana, took, {tank}")
+  with_tool(() => {
+    result = run_on("tank, {tank}\nAna, 250 kg, 18%\nBo, 250 kg, 18%\n{taking}")
+    expect result.exit_code == 0 and result.stderr == warning
+  })
+}
+
+test "the tank is compared with the claims exactly, however small or large" with scenarios {
+  (tank, delivery, is_far) = each(
+    ("1 g", "10 g, 20%", false),
+    ("1 g", "10 g, 20.0001%", true),
+    ("3 g", "10 g, 20%", false),
+    ("3 g", "10 g, 19.9999%", true),
+    ("4500000000000 g", "9000000000 kg, 100%", false),
+    ("4499999999999 g", "9000000000 kg, 100%", true),
+    ("9000000000 kg", "6000000000000 g, 100%", false),
+    ("9000000000 kg", "5999999999999 g, 100%", true),
+  )
+  with_tool(() => {
+    result = run_on("tank, {tank}\nAna, {delivery}")
+    expect result.exit_code == 0 and result.stderr.ends_with(far_tank) == is_far
+  })
+}
+
 fn unlikely_test(line_number: Int, percent: Str) -> Text {
   "oilshare: warning: line {line_number}: the test result {percent}% is unlikely, "
     + "so check its digits: most are from 5% to 40%\n"
@@ -273,9 +314,12 @@ fn model_warnings(file: File) -> Text {
     }
   }
 
+  found = file.loads().sum(load => i128(load.grams) * load.oil)
+  excess = i128(file.tank) * 1_000_000 - found
   if file.tank > file.loads().sum(load => Int(load.grams)) {
-    warnings.add("oilshare: warning: the oil weighs more than all the fruit, ")
-    warnings.add("so check the weights and their units\n")
+    warnings.add(heavy_tank)
+  } else if 2 * max(excess, -excess) > found {
+    warnings.add(far_tank)
   }
 
   warnings
@@ -291,6 +335,21 @@ test "a file that's divided gets each of its warnings in order, and a refused on
         == refusal(["no delivery has any oil in it, so there are no claims to divide by"])
     } else {
       expect result.exit_code == 0 and result.stderr == model_warnings(file)
+    }
+  })
+}
+
+// A drawn tank is seldom near the claims, so this tries the grams around both limits.
+test "a tank on either side of a limit gets the right warnings" (drawn: File) with scenarios {
+  found = drawn.loads().sum(load => i128(load.grams) * load.oil)
+  if found == 0 { return }  // Such a file is refused.
+  with_tool(() => {
+    for halves in [1, 3] {
+      limit = Int(found * halves / 2_000_000)
+      for tank in max(limit - 1, 0)..=limit + 1 {
+        file = File { ..drawn, tank }
+        expect run_on(file.text()).stderr == model_warnings(file)
+      }
     }
   })
 }

@@ -74,6 +74,22 @@ pub spec fn has_delivered(grower: Text, deliveries: [Delivery]) -> Bool {
   any delivery in deliveries { delivery.grower == grower }
 }
 
+// Why a tank's weight may well be a slip.
+pub type TankDoubt = outweighs_fruit | far_from_claims
+
+pub fn doubt_tank(tank: Grams, deliveries: [Delivery]) -> TankDoubt? {
+  claim (result is some(:outweighs_fruit)) == (tank > deliveries.sum(delivery => delivery.fruit))
+
+  // A tank passes in silence exactly when the fruit could hold it, and it's from half the claims
+  // to one and a half times them.
+  claim (result is none)
+    == (tank <= deliveries.sum(delivery => delivery.fruit)
+      and all_claims(deliveries) <= 2 * tank * 1_000_000 <= 3 * all_claims(deliveries))
+
+  if tank > deliveries.sum(delivery => Int(delivery.fruit)) { return :outweighs_fruit }
+  none
+}
+
 // Returns one claim for each grower. They're in order of name, so that nothing after this can
 // depend on the order of the deliveries.
 fn combine(deliveries: [Delivery]) -> List<Claim> {
