@@ -100,9 +100,9 @@ test "any other weight with a point is divided" with scenarios {
 
 test "more oil than fruit is divided, with a warning" with scenarios {
   with_tool(() => {
-    expect run_command("-", input: "tank, 5 g\nAna, 5 g, 9%").stderr == ""
+    expect run_command("-", input: "tank, 5 g\nAna, 5 g, 9%").stderr == far_tank
     result = run_command("-", input: "tank, 6 g\nAna, 5 g, 9%")
-    expect result.exit_code == 0 and result.stderr.contains("warning")
+    expect result.exit_code == 0 and result.stderr == heavy_tank
     expect shares_in(result) == ["Ana 6", "Total 6"]
   })
 }
@@ -139,8 +139,8 @@ test "the tank is compared with the claims exactly, however small or large" with
     ("3 g", "10 g, 19.9999%", true),
     ("4500000000000 g", "9000000000 kg, 100%", false),
     ("4499999999999 g", "9000000000 kg, 100%", true),
-    ("9000000000 kg", "6000000000000 g, 100%", false),
-    ("9000000000 kg", "5999999999999 g, 100%", true),
+    ("8100000000000 g", "9000000000 kg, 60%", false),
+    ("8100000000001 g", "9000000000 kg, 60%", true),
   )
   with_tool(() => {
     result = run_on("tank, {tank}\nAna, {delivery}")
@@ -156,20 +156,20 @@ fn unlikely_test(line_number: Int, percent: Str) -> Text {
 test "an unlikely test result is divided, with a warning" with scenarios {
   with_tool(() => {
     swapped = run_on("tank, 100 kg\nAna, 250 kg, 81%\nBo, 250 kg, 18%\n")
-    expect swapped.exit_code == 0 and swapped.stderr == unlikely_test(2, "81")
+    expect swapped.exit_code == 0 and swapped.stderr == unlikely_test(2, "81") + far_tank
     expect shares_in(swapped) == ["Ana 81818", "Bo 18182", "Total 100000"]
 
     fraction = run_on("tank, 100 kg\nAna, 250 kg, 0.18%\nBo, 250 kg, 18%\n")
-    expect fraction.exit_code == 0 and fraction.stderr == unlikely_test(2, "0.18")
+    expect fraction.exit_code == 0 and fraction.stderr == unlikely_test(2, "0.18") + far_tank
     expect shares_in(fraction) == ["Ana 990", "Bo 99010", "Total 100000"]
   })
 }
 
 test "exactly 5% or 40% gets no warning, and anything beyond does" with scenarios {
-  beyond = each("4.9999", "40.0001", "0", "100")
+  (beyond, about_tank) = each(("4.9999", ""), ("40.0001", far_tank), ("0", ""), ("100", far_tank))
   with_tool(() => {
     result = run_on("tank, 40 kg\nAna, 100 kg, 5%\nBo, 100 kg, 40%\nCy, 100 kg, {beyond}%\n")
-    expect result.exit_code == 0 and result.stderr == unlikely_test(4, beyond)
+    expect result.exit_code == 0 and result.stderr == unlikely_test(4, beyond) + about_tank
     if beyond == "4.9999" {
       expect shares_in(result) == ["Ana 4000", "Bo 32000", "Cy 4000", "Total 40000"]
     }
@@ -184,7 +184,7 @@ fn skipped_delivery(line_number: Int) -> Text {
 test "a comment that reads like a delivery is skipped, with a warning" with scenarios {
   with_tool(() => {
     result = run_on("tank, 90 kg\n# 12, 250 kg, 18%\nBo, 250 kg, 18%\n")
-    expect result.exit_code == 0 and result.stderr == skipped_delivery(2)
+    expect result.exit_code == 0 and result.stderr == skipped_delivery(2) + far_tank
     expect shares_in(result) == ["Bo 90000", "Total 90000"]
   })
 }
@@ -202,7 +202,7 @@ test "a spreadsheet's comment gets a warning if its cell reads like a delivery" 
   row = each(`"# 12, 250 kg, 18%",,`, `"# ""Rossi, M."", 250 kg, 18%"`, "# 12,250 kg,18%,,")
   with_tool(() => {
     result = run_on("tank,90 kg,\n{row}\nBo,250 kg,18%\n")
-    expect result.exit_code == 0 and result.stderr == skipped_delivery(2)
+    expect result.exit_code == 0 and result.stderr == skipped_delivery(2) + far_tank
     expect shares_in(result) == ["Bo 90000", "Total 90000"]
   })
 }
@@ -220,7 +220,7 @@ test "any rate brings the settlement with it, and is never warned of" with scena
   (rate, for_mill) = each(("0", 0), ("1", 9), ("100", 900))
   with_tool(() => {
     result = run_on("tank, 900 g\nAna, 5 kg, 10%\nmill toll, {rate}%")
-    expect result.exit_code == 0 and result.stderr == ""
+    expect result.exit_code == 0 and result.stderr == far_tank
     expect result.stdout.lines()
       .any(line => { line.words().list().join(" ") == "The mill {for_mill} 0 0" })
   })

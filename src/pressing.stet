@@ -87,7 +87,10 @@ pub fn doubt_tank(tank: Grams, deliveries: [Delivery]) -> TankDoubt? {
       and all_claims(deliveries) <= 2 * tank * 1_000_000 <= 3 * all_claims(deliveries))
 
   if tank > deliveries.sum(delivery => Int(delivery.fruit)) { return :outweighs_fruit }
-  none
+
+  claimed = deliveries.sum(delivery => i128(delivery.claimed()))
+  micrograms = i128(tank) * 1_000_000
+  if 2 * micrograms < claimed or 2 * micrograms > 3 * claimed { :far_from_claims } else { none }
 }
 
 // Returns one claim for each grower. They're in order of name, so that nothing after this can

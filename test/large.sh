@@ -62,10 +62,11 @@ grep -vF "A litre of oil" litres.txt | cmp - out
 printf 'tank, 9 g\nAna, 5 kg, 81%%\n' > unlikely.txt
 "$PROGRAM" unlikely.txt > out 2>&-
 
-# The warning comes after the statement when both go to one place.
+# The warnings come after the statement when both go to one place.
 "$PROGRAM" unlikely.txt > both 2>&1
-sed '$d' both | cmp - out
-tail -n 1 both | grep -qF "warning: line 2"
+sed '$d' both | sed '$d' | cmp - out
+tail -n 2 both | head -n 1 | grep -qF "warning: line 2"
+tail -n 1 both | grep -qF "warning: the tank is far"
 
 # One missing test among all those lines stops the division.
 echo "Latecomer, 5 kg" >> pressing.txt
