@@ -98,3 +98,48 @@ test "a tank just over one and a half times the claims is divided, with a warnin
   stderr = far_tank
   expect_run(file, CommandResult { exit_code: 0, stdout, stderr })
 }
+
+test "a row of totals is still counted, with a warning" with scenarios {
+  file = """
+    tank, 90 kg
+    Ana, 250 kg, 18%
+    Bo, 250 kg, 18%
+    TOTAL, 500 kg, 18%
+    """
+  stdout = """
+    Oil in the tank: 90000 g
+
+    1. Each delivery claims its weight times its tested oil content.
+
+    Grower  Fruit (kg)  Oil (%)  Claim (g)
+    Ana            250       18      45000
+    Bo             250       18      45000
+    TOTAL          500       18      90000
+
+    Total         1000              180000
+
+    2. A grower's exact share is 90000 g x their claims / 180000.
+
+    Grower  Claims (g)  Rounded down (g)  Fraction lost
+    Ana          45000             22500              0
+    Bo           45000             22500              0
+    TOTAL        90000             45000              0
+
+    Total       180000             90000
+
+    3. Every share came out whole, so nothing is left over.
+
+    4. Each grower takes home:
+
+    Grower  Share (g)
+    Ana         22500
+    Bo          22500
+    TOTAL       45000
+
+    Total       90000
+
+    """
+  stderr = "oilshare: warning: line 4: this name reads like a row of totals, "
+    + "so check that it's a grower\n"
+  expect_run(file, CommandResult { exit_code: 0, stdout, stderr })
+}
