@@ -294,7 +294,7 @@ pub fn SettledFile.terms(self) -> List<Term> {
   terms
 }
 
-fn Style.word(self, usual: Str) -> Text {
+pub fn Style.word(self, usual: Str) -> Text {
   @name(if @in_capitals { usual.upper_ascii() } else { usual })
 }
 

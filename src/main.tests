@@ -176,6 +176,31 @@ test "exactly 5% or 40% gets no warning, and anything beyond does" with scenario
   })
 }
 
+fn row_of_totals(line_number: Int) -> Text {
+  "oilshare: warning: line {line_number}: this name reads like a row of totals, "
+    + "so check that it's a grower\n"
+}
+
+test "every name for totals gets one warning, however it's written" (style: Style) with scenarios {
+  with_tool(() => {
+    for name in ["Total", "Totals", "Totale", "Subtotal", "Grand total", "Sum"] {
+      row = style.line([style.word(name), "1 kg", "81%"])
+      result = run_on("Ana, 1 kg, 1%\n{row}\nBo, 1 kg, 2%\n{name}, 1 kg, 9%\ntank, 900 g")
+      expect result.exit_code == 0
+      expect result.stderr
+        == unlikely_test(1, "1") + row_of_totals(2) + unlikely_test(3, "2") + row_of_totals(4)
+    }
+  })
+}
+
+test "only a delivery's whole name reads like a row of totals" with scenarios {
+  name = each("Total Farm", "Sumner", "Sub total", "Grandtotal", "Total:", "Totàl", "Sums")
+  lines = "Sum, 1 kg, 9%\nSum, toll, 1%\nSum, took, 1 g\n# Sum, 1 kg, 9%\ntank, 180 g"
+  with_tool(() => {
+    expect run_on("{lines}\n{name}, 1 kg, 9%").stderr == row_of_totals(1) + skipped_delivery(4)
+  })
+}
+
 fn skipped_delivery(line_number: Int) -> Text {
   "oilshare: warning: line {line_number}: this comment reads like a delivery, "
     + "so check that it's meant to get no oil\n"
@@ -304,7 +329,9 @@ test "the printed shares match a plain model" (file: File) with scenarios {
 fn model_warnings(file: File) -> Text {
   var warnings = ""
   for at, content in file.contents {
-    if content is :load(load) and load.oil is not 50_000..=400_000 {
+    if content is :load(load) and load.grower is :total {
+      warnings.add(row_of_totals(file.line_number(at)))
+    } else if content is :load(load) and load.oil is not 50_000..=400_000 {
       percent = "{load.oil / 10_000}.{(load.oil % 10_000).zero_pad(4)}".without_trailing_zeros()
       warnings.add(unlikely_test(file.line_number(at), percent))
     }

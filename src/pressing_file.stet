@@ -23,10 +23,11 @@ pub data Pressing {
 
 // A line that's allowed, but may well be a slip.
 pub data Warning { line_number: Int, doubt: Doubt }
-pub type Doubt = unlikely_test(PartsPerMillion) | delivery_in_comment
+pub type Doubt = row_of_totals | unlikely_test(PartsPerMillion) | delivery_in_comment
 
 pub fn Warning.message(self) -> Text {
   advice = match @doubt {
+    :row_of_totals => "this name reads like a row of totals, so check that it's a grower"
     :unlikely_test(oil) => {
       percent = decimal.text(oil, 4).without_trailing_zeros()
       "the test result {percent}% is unlikely, so check its digits: most are from 5% to 40%"
@@ -377,9 +378,15 @@ proof fn complete_without_problems(lines: [Line], strangers: Set<Text>) {
   }
 }
 
+const names_of_totals: List<Text> = ["total", "totals", "totale", "subtotal", "grand total", "sum"]
+
 fn Line.doubt(self) -> Doubt? {
+  claim (result is some(:row_of_totals))
+    == (self is :delivery(delivery) and names_of_totals.has(delivery.grower))
   claim (result is some(:unlikely_test(_)))
-    == (self is :delivery(delivery) and (delivery.oil < 5 * 10_000 or delivery.oil > 40 * 10_000))
+    == (self is :delivery(delivery)
+      and not names_of_totals.has(delivery.grower)
+      and (delivery.oil < 5 * 10_000 or delivery.oil > 40 * 10_000))
   claim (result is some(:delivery_in_comment))
     == (self is :comment(text) and read_line(text) is :delivery(_))
 
