@@ -391,6 +391,7 @@ fn Line.doubt(self) -> Doubt? {
     == (self is :comment(text) and read_line(text) is :delivery(_))
 
   match self {
+    :delivery(delivery) if names_of_totals.has(delivery.grower) => :row_of_totals
     :delivery(delivery) if delivery.oil is not 50_000..=400_000 => :unlikely_test(delivery.oil)
     :comment(text) if read_line(text) is :delivery(_) => :delivery_in_comment
     else => none
