@@ -270,6 +270,14 @@ test "the help shows the lines for tolls and takings" with scenarios {
   with_tool(() => { expect run_command("--help").stdout.contains(line) })
 }
 
+test "the help says what the tank's line is, after its examples of takings" with scenarios {
+  with_tool(() => {
+    help = run_command("--help").stdout
+    (_, some(rest)) = help.cut_text("took, 5 L\n") else panic("the help has no taking")
+    expect rest.contains("The tank's line is all the oil, including any that was already taken.")
+  })
+}
+
 test "a statement that can't be written exits with 3" with scenarios {
   with_tool(() => {
     process = start_command("pressing.txt")
