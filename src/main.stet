@@ -22,6 +22,8 @@ import ./statement
 //     Luca Bianchi, toll, 0%
 //     Maria Rossi, took, 4.58 kg
 //     Luca Bianchi, took, 5 L
+//
+// The tank's line is all the oil, including any that was already taken.
 data Options {
   file: cli.FileOrDash,  // the pressing file, or - for standard input
 }
