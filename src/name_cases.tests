@@ -105,3 +105,168 @@ test "the marks around a Hebrew name don't widen its column" with scenarios {
     """
   expect_run(file, CommandResult { exit_code: 0, stdout })
 }
+
+test "a plain Greek letter comes before its accented one, and wins the tie" with scenarios {
+  file = """
+    tank, 90001 g
+    Όλγα, 250 kg, 18%
+    Οδυσσέας, 250 kg, 18%
+    """
+  stdout = """
+    Oil in the tank: 90001 g
+
+    1. Each delivery claims its weight times its tested oil content.
+
+    Grower    Fruit (kg)  Oil (%)  Claim (g)
+    Οδυσσέας         250       18      45000
+    Όλγα             250       18      45000
+
+    Total            500               90000
+
+    2. A grower's exact share is 90001 g x their claims / 90000.
+
+    Grower    Claims (g)  Rounded down (g)  Fraction lost
+    Οδυσσέας       45000             45000            1/2
+    Όλγα           45000             45000            1/2
+
+    Total          90000             90000
+
+    3. That leaves 1 g. The largest fractions lost get one gram apiece.
+       There was an exact tie for the last gram, settled in order of name.
+
+    Grower    Fraction lost  About  Leftover (g)
+    Οδυσσέας            1/2  0.500             1
+    Όλγα                1/2  0.500             0
+
+    Total                                      1
+
+    4. Each grower takes home:
+
+    Grower    Share (g)
+    Οδυσσέας      45001
+    Όλγα          45000
+
+    Total         90001
+
+    """
+  expect_run(file, CommandResult { exit_code: 0, stdout })
+}
+
+test "a plain Cyrillic letter wins a tie for what's left" with scenarios {
+  file = """
+    tank, 60 kg
+    Ёлкин, 100 kg, 20%
+    Егор, 100 kg, 20%
+    Жуков, 100 kg, 20%
+    Жуков, took, 22901 g
+    """
+  stdout = """
+    Oil in the tank: 60000 g
+
+    1. Each delivery claims its weight times its tested oil content.
+
+    Grower  Fruit (kg)  Oil (%)  Claim (g)
+    Егор           100       20      20000
+    Ёлкин          100       20      20000
+    Жуков          100       20      20000
+
+    Total          300               60000
+
+    2. A grower's exact share is 60000 g x their claims / 60000.
+
+    Grower  Claims (g)  Rounded down (g)  Fraction lost
+    Егор         20000             20000              0
+    Ёлкин        20000             20000              0
+    Жуков        20000             20000              0
+
+    Total        60000             60000
+
+    3. Every share came out whole, so nothing is left over.
+
+    4. Each grower's share is:
+
+    Grower  Share (g)
+    Егор        20000
+    Ёлкин       20000
+    Жуков       20000
+
+    Total       60000
+
+    5. The mill's toll, rounded down, and the oil already taken come off each share.
+
+    Grower  Share (g)  Toll (%)  Toll (g)  Taken (g)  Due (g)
+    Егор        20000         0         0          0    20000
+    Ёлкин       20000         0         0          0    20000
+    Жуков       20000         0         0      22901    -2901
+
+    Total       60000                   0      22901    37099
+
+    6. The 37099 g left in the tank doesn't cover what the growers are due.
+       A grower's exact part is 37099 g x their due / 40000, rounded as in 2 and 3.
+       There was an exact tie for the last gram, settled in order of name.
+
+    Grower  Due (g)  Rounded down (g)  Fraction lost  Leftover (g)
+    Егор      20000             18549            1/2             1
+    Ёлкин     20000             18549            1/2             0
+
+    Total     40000             37098                            1
+
+    7. Pour from the tank:
+
+    Grower    Pour (g)  Still owed (g)  Owes back (g)
+    Егор         18550            1450              0
+    Ёлкин        18549            1451              0
+    Жуков            0               0           2901
+
+    The mill         0               0              0
+    Total        37099            2901           2901
+
+    """
+  expect_run(file, CommandResult { exit_code: 0, stdout })
+}
+
+test "a plain letter comes first even before a curly apostrophe" with scenarios {
+  file = """
+    tank, 90001 g
+    Ólafur, 250 kg, 18%
+    O’Neill, 250 kg, 18%
+    """
+  stdout = """
+    Oil in the tank: 90001 g
+
+    1. Each delivery claims its weight times its tested oil content.
+
+    Grower   Fruit (kg)  Oil (%)  Claim (g)
+    O’Neill         250       18      45000
+    Ólafur          250       18      45000
+
+    Total           500               90000
+
+    2. A grower's exact share is 90001 g x their claims / 90000.
+
+    Grower   Claims (g)  Rounded down (g)  Fraction lost
+    O’Neill       45000             45000            1/2
+    Ólafur        45000             45000            1/2
+
+    Total         90000             90000
+
+    3. That leaves 1 g. The largest fractions lost get one gram apiece.
+       There was an exact tie for the last gram, settled in order of name.
+
+    Grower   Fraction lost  About  Leftover (g)
+    O’Neill            1/2  0.500             1
+    Ólafur             1/2  0.500             0
+
+    Total                                     1
+
+    4. Each grower takes home:
+
+    Grower   Share (g)
+    O’Neill      45001
+    Ólafur       45000
+
+    Total        90001
+
+    """
+  expect_run(file, CommandResult { exit_code: 0, stdout })
+}
