@@ -15,6 +15,8 @@ pub table Grower | usual: Str           | capitals: Str        | key: Str {
   tank_farm      | "Tank Farm"          | "TANK FARM"          | "tank farm"
   total          | "Total"              | "TOTAL"              | "total"
   nikos          | "Νικος"              | "ΝΙΚΟΣ"              | "νικοσ"
+  odysseas       | "Οδυσσεας"           | "ΟΔΥΣΣΕΑΣ"           | "οδυσσεασ"
+  olga           | "Όλγα"               | "ΌΛΓΑ"               | "ο\u{301}λγα"
 }
 
 pub type Typing = plain | extra_spaces | no_break_spaces | invisible_marks | separate_accents
