@@ -52,9 +52,12 @@
 - Invisible characters are dropped from a name, and from either end of any line. That includes a
   byte order mark, on whichever line it is, and the Arabic letter mark (U+061C), which therefore
   earns a name no left-to-right marks.
-- Names are in Unicode order, ignoring capitals, so "Plot 10" comes before "Plot 2". An accented
-  letter comes just after its plain one, so "Álvarez" is between "Azzurra" and "Bruno". A letter
-  with a stroke, such as Ø or Ł, comes after Z.
+- Names are in Unicode order, ignoring capitals, so "Plot 10" comes before "Plot 2". A letter with a
+  stroke, such as Ø or Ł, isn't an accented one, and comes after Z.
+- An accent is a mark on a letter that Unicode calls a diacritic, or shares between scripts. That
+  includes Hebrew points, the hamza of Arabic and the voicing marks of kana, but not the vowel signs
+  of Hindi or Thai. A letter's different accents are in Unicode order, so À comes before Á.
+- An iota under a Greek letter is matched and ordered as one beside it, so ᾳ is αι.
 - It doesn't matter whether an accent was typed as part of its letter or after it.
 - D'Amico and D’Amico are two growers, since their apostrophes differ.
 - If a grower's name is spelled in several ways, the statement uses the one that sorts first, which

@@ -64,8 +64,42 @@ pub fn read_name(cell: Str) -> Name {
   if spelling.is_empty() { fail Mistake.missing_name }
   if spelling.chars.any(c => c.is_unsafe_to_print()) { fail Mistake.unprintable_name }
 
-  // Decomposing the key sorts Álvarez among the As, and not after Z.
-  Name { key: unicode.nfd(unicode.name_key(spelling)), spelling }
+  Name { key: key_for(spelling), spelling }
+}
+
+const last_char: Char = '\u{10ffff}'
+
+// An accented letter becomes its plain one, `last_char` and the accent. So it sorts after anything
+// else that can follow the plain letter, and before the next letter.
+fn key_for(spelling: Str) -> Text {
+  var key = "", is_on_letter = false
+  for c in unicode.nfd(unicode.name_key(spelling)).chars {
+    if not is_mark(c) {
+      is_on_letter = unicode.is_letter(c)
+    } else if is_on_letter and is_accent(c) {
+      key.push_char(last_char)
+    }
+
+    key.push_char(c)
+
+    // A name's own `last_char` mustn't pass for the start of an accent.
+    if c == last_char { key.push(' ') }
+  }
+
+  key
+}
+
+fn is_mark(c: Char) -> Bool {
+  unicode.category(c) is :nonspacing_mark | :spacing_mark | :enclosing_mark
+}
+
+const diacritics = unicode.property_ranges("Diacritic") else panic("it's a property in Unicode")
+
+// An accent is a mark that scripts share, or one script's own diacritic. That leaves out marks
+// such as the vowel signs of Hindi and Thai, which have their own places in those alphabets.
+fn is_accent(mark: Char) -> Bool {
+  unicode.script(mark) is :inherited
+    or diacritics.chunks(2).any(range => range[0] <= Int(mark) <= range[1])
 }
 
 // From 1.000 to 9.999 of `unit`, in any capitals, and with or without a + or a space before it.

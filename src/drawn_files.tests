@@ -1,11 +1,14 @@
 // Pressing files for generated tests, written in the many ways that an operator or a spreadsheet
 // might write them. Each knows what it means, and none of this calls the program's code.
 
+// An acute accent, as a name's key has it.
+const acute = "\u{10ffff}\u{301}"
+
 // These are in order of name. There are few, so that they often have several deliveries, and some
 // are easy to mistake for each other or for another kind of line.
 pub table Grower | usual: Str           | capitals: Str        | key: Str {
   alvaro         | "Alvaro Diaz"        | "ALVARO DIAZ"        | "alvaro diaz"
-  accented       | "Álvaro Díaz"        | "ÁLVARO DÍAZ"        | "a\u{301}lvaro di\u{301}az"
+  accented       | "Álvaro Díaz"        | "ÁLVARO DÍAZ"        | "a{acute}lvaro di{acute}az"
   de_luca        | "De Luca"            | "DE LUCA"            | "de luca"
   deluca         | "DeLuca"             | "DELUCA"             | "deluca"
   plot_10        | "Plot # 10"          | "PLOT # 10"          | "plot # 10"
@@ -16,7 +19,7 @@ pub table Grower | usual: Str           | capitals: Str        | key: Str {
   total          | "Total"              | "TOTAL"              | "total"
   nikos          | "Νικος"              | "ΝΙΚΟΣ"              | "νικοσ"
   odysseas       | "Οδυσσεας"           | "ΟΔΥΣΣΕΑΣ"           | "οδυσσεασ"
-  olga           | "Όλγα"               | "ΌΛΓΑ"               | "ο\u{301}λγα"
+  olga           | "Όλγα"               | "ΌΛΓΑ"               | "ο{acute}λγα"
 }
 
 pub type Typing = plain | extra_spaces | no_break_spaces | invisible_marks | separate_accents
