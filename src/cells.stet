@@ -72,8 +72,11 @@ const last_char: Char = '\u{10ffff}'
 // An accented letter becomes its plain one, `last_char` and the accent. So it sorts after anything
 // else that can follow the plain letter, and before the next letter.
 fn key_for(spelling: Str) -> Text {
+  decomposed = unicode.nfd(unicode.name_key(spelling))
+  if decomposed.is_ascii() { return decomposed }
+
   var key = "", is_on_letter = false
-  for c in unicode.nfd(unicode.name_key(spelling)).chars {
+  for c in decomposed.chars {
     if not is_mark(c) {
       is_on_letter = unicode.is_letter(c)
     } else if is_on_letter and is_accent(c) {
@@ -93,13 +96,22 @@ fn is_mark(c: Char) -> Bool {
   unicode.category(c) is :nonspacing_mark | :spacing_mark | :enclosing_mark
 }
 
-const diacritics = unicode.property_ranges("Diacritic") else panic("it's a property in Unicode")
+const diacritics = code_points_with("Diacritic")
+
+fn code_points_with(property: Str) -> Set<Int> {
+  ranges = unicode.property_ranges(property) else panic("it's a property in Unicode")
+  var codes = Set<Int>()
+  for range in ranges.chunks(2) {
+    for code in range[0]..=range[1] { codes.add(code) }
+  }
+
+  codes
+}
 
 // An accent is a mark that scripts share, or one script's own diacritic. That leaves out marks
 // such as the vowel signs of Hindi and Thai, which have their own places in those alphabets.
 fn is_accent(mark: Char) -> Bool {
-  unicode.script(mark) is :inherited
-    or diacritics.chunks(2).any(range => range[0] <= Int(mark) <= range[1])
+  unicode.script(mark) is :inherited or diacritics.has(Int(mark))
 }
 
 // From 1.000 to 9.999 of `unit`, in any capitals, and with or without a + or a space before it.
