@@ -517,6 +517,7 @@ pub proof fn shuffling_lines_changes_nothing(text: Str, shuffled: Str) {
     permutation_map(written_lines(text), written_lines(shuffled), line => read_line(line))
     lines_in_any_order(read_lines(text), read_lines(shuffled))
     if parse(shuffled) returns second {
+      prove second.tank == first.tank
       pressing.shuffling_changes_nothing(first.tank, first.deliveries, second.deliveries)
     }
   }
@@ -538,6 +539,7 @@ pub proof fn shuffling_lines_settles_the_same(text: Str, shuffled: Str) {
   if parse(text) returns first and pressing.divide(first.tank, first.deliveries) returns division {
     terms_in_any_order(read_lines(text), read_lines(shuffled))
     if parse(shuffled) returns second {
+      prove second.tank == first.tank
       settlement.shuffling_changes_nothing(first.tank, division, first.terms, second.terms)
     }
   }
