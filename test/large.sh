@@ -58,6 +58,17 @@ awk 'BEGIN { for (i = 0; i < 5000; i++) printf "Grower%d, took, 80003458 g\n", i
 grep -qxF "   A litre of oil counts as 916 g." litres.txt
 grep -vF "A litre of oil" litres.txt | cmp - out
 
+# The same settlement with an accented Arabic letter in every name. It's as wide as the letter that
+# it replaces, so only the marks are new.
+alef=$(printf '\330\242') mark=$(printf '\342\200\216')
+sed "s/^G/$alef/" settled.txt | "$PROGRAM" - > out
+sed "s/^G\(rower[0-9][0-9]*\)/$mark$alef\1$mark/" settlement.txt | cmp - out
+
+# 200,000 rows of totals, and a tank that has lost a digit.
+sed 's/^Grower[0-9]*/Subtotal/; 1s/7 g/ g/' pressing.txt | "$PROGRAM" - > out 2> err
+[ "$(grep -cF "reads like a row of totals" err)" = 200000 ]
+tail -n 1 err | grep -qF "warning: the tank is far"
+
 # Warnings that can't be written change neither the statement nor the exit code.
 printf 'tank, 9 g\nAna, 5 kg, 81%%\n' > unlikely.txt
 "$PROGRAM" unlikely.txt > out 2>&-
