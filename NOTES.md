@@ -1,9 +1,10 @@
 # Notes
 
 ## Open questions
-- **Is a volume rounded line by line, or once for each grower?** Here a grower's takings are added
-  up exactly and rounded once, since rounding each line would break rule 13: 250 ml is 229 g, but
-  two lines of 125 ml would be 230 g. The cases that came with litres fit either way.
+- **Which marks count as accents, beyond Latin, Greek and Cyrillic?** Here it's any mark on a letter
+  that Unicode calls a diacritic, or shares between scripts. That includes Hebrew points, the hamza
+  of Arabic and the voicing marks of kana, but not the vowel signs of Hindi or Thai. It only decides
+  the order of names, and so a tied gram.
 
 ## Rules that must always hold
 1. The shares are whole grams, and add up to exactly what's in the tank.
@@ -29,6 +30,10 @@
     and what I took is counted to the nearest gram, with half a gram going up.
 16. Only a taking may be a volume, and a file with no volume gets a statement that doesn't mention
     litres.
+17. In every table, an Arabic or Hebrew name stands between left-to-right marks, which take no
+    width.
+18. An accented letter comes just after its plain one, whatever follows either, in every list of
+    names and every tie.
 
 ## Other rules
 - A grower whose claims come to nothing, at 0% or 0 kg, is still listed, with 0 g. An empty tank
@@ -36,15 +41,15 @@
 - If nobody claims any oil, the file is refused, even if the tank is empty.
 - Only a comment that would be accepted as a delivery is warned of. So "# 12, 250 kg" isn't, and nor
   is a toll or a taking that's struck out.
-- A comment that reads like a delivery gets no second warning for an unlikely test result.
+- A comment that reads like a delivery gets no second warning, for an unlikely test result or for a
+  name like Total.
 - A statement that can't be written isn't followed by any warnings.
 - Two identical lines are two deliveries, or two takings.
 - A grower can be called "Toll", "Took" or "Mill Toll". A `mill toll` line is that grower's if its
   second cell is `toll` or `took`, or is a weight with another cell after it.
 - A rate that can't be read still counts as the first, so a later one is reported as a second.
 - If a grower's only delivery has a mistake in it, their toll and takings aren't reported as well.
-- Takings are only compared with the tank once nothing else is wrong with the file. What's compared
-  is the total of part 5's "Taken" column, so each grower's are rounded first.
+- Takings are only compared with the tank once nothing else is wrong with the file.
 - Any toll or taking brings parts 5 to 7 with it, even one of 0% or 0 g.
 - Part 6 lists the growers by name.
 - Part 5's decimals go by the rates that it shows, so a `mill toll` that nobody pays adds none.
@@ -54,9 +59,7 @@
   earns a name no left-to-right marks.
 - Names are in Unicode order, ignoring capitals, so "Plot 10" comes before "Plot 2". A letter with a
   stroke, such as Ø or Ł, isn't an accented one, and comes after Z.
-- An accent is a mark on a letter that Unicode calls a diacritic, or shares between scripts. That
-  includes Hebrew points, the hamza of Arabic and the voicing marks of kana, but not the vowel signs
-  of Hindi or Thai. A letter's different accents are in Unicode order, so À comes before Á.
+- A letter's different accents are in Unicode order, so À comes before Á.
 - An iota under a Greek letter is matched and ordered as one beside it, so ᾳ is αι.
 - It doesn't matter whether an accent was typed as part of its letter or after it.
 - D'Amico and D’Amico are two growers, since their apostrophes differ.
