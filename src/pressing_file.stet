@@ -517,7 +517,7 @@ pub proof fn shuffling_lines_changes_nothing(text: Str, shuffled: Str) {
     permutation_map(written_lines(text), written_lines(shuffled), line => read_line(line))
     lines_in_any_order(read_lines(text), read_lines(shuffled))
     if parse(shuffled) returns second {
-      prove second.tank == first.tank
+      prove second.tank == first.tank  // Both files have the same single line for the tank.
       pressing.shuffling_changes_nothing(first.tank, first.deliveries, second.deliveries)
     }
   }
@@ -579,8 +579,8 @@ proof fn terms_in_any_order(a: [Line], b: [Line]) {
   // Each term occurs as often as its line does, and that's the same in both files.
   prove every term: Term { terms_in(a).count_of(term) == terms_in(b).count_of(term) } by {
     one_term_per_line(a, term)
-    one_term_per_line(b, term)
-    permutation_count_of(a, b, :term(term))
+    one_term_per_line(b, term)               // It holds for the shuffled file too.
+    permutation_count_of(a, b, :term(term))  // Shuffling keeps each line's count.
   }
 }
 
