@@ -2,25 +2,16 @@
 import random
 import server/scenarios { CommandResult, run_command, start_command, write_file }
 import ./drawn_files { BadLine, Content, File, Grower, Load, SettledFile, Style, Term, Thousands }
-
-fn with_tool(scene: fn()) {
-  text = "tank, 900 g\nAna, 5 kg, 10%\nBo, 5 kg, 20%\n"
-  scenarios.run(main, autostart: false, files: [("pressing.txt", text.bytes)], scene)
+import ./runs {
+  far_tank, heavy_tank, no_oil_found, refusal, row_of_totals, run_on, shares_in, skipped_delivery,
+  unlikely_test, with_tool,
 }
 
-// Returns the rows of the statement's last table, each as "name grams".
-fn shares_in(result: CommandResult) -> List<Text> {
-  (_, some(last_table)) = result.stdout.cut_text("Share (g)\n") else return []
-  last_table.lines().filter(line => not line.is_blank()).map(line => line.words().list().join(" "))
-}
-
-fn refusal(problems: [Str]) -> CommandResult {
-  lines = problems.map(problem => "oilshare: {problem}\n").join("")
-  CommandResult { exit_code: 1, stderr: "{lines}oilshare: nothing was divided\n" }
-}
+const small_pressing = "tank, 900 g\nAna, 5 kg, 10%\nBo, 5 kg, 20%\n"
 
 test "a file is divided" with scenarios {
   with_tool(() => {
+    write_file("pressing.txt", small_pressing)
     result = run_command("pressing.txt")
     expect result.exit_code == 0 and result.stderr == ""
     expect shares_in(result) == ["Ana 300", "Bo 600", "Total 900"]
@@ -59,13 +50,12 @@ test "an invisible mark before a quoted name doesn't make a new grower" with sce
 
 test "if anything is wrong with the file, nobody gets a share" with scenarios {
   with_tool(() => {
-    expect run_command("-", input: "tank, 9 g\nAna, 5 kg, 9%\nBo, 5 kg\nCy, 5 kg, -2%") == refusal([
+    expect run_on("tank, 9 g\nAna, 5 kg, 9%\nBo, 5 kg\nCy, 5 kg, -2%") == refusal([
       "line 3: the test result is missing",
       "line 4: the test result \"-2%\" is impossible: it must be from 0% to 100%",
     ])
-    expect run_command("-", input: "tank, 9 g\nAna, 5 kg, 0%")
-      == refusal(["no delivery has any oil in it, so there are no claims to divide by"])
-    expect run_command("-", input: "tank, 9 g\nAna, 9000000000 kg, 9%\nBo, 1 g, 9%")
+    expect run_on("tank, 9 g\nAna, 5 kg, 0%") == refusal([no_oil_found])
+    expect run_on("tank, 9 g\nAna, 9000000000 kg, 9%\nBo, 1 g, 9%")
       == refusal(["the fruit adds up to more than 9000000000 kg"])
 
     write_file("latin1.txt", concat(["tank, 9 g\nJos", [0xe9], ", 5 kg, 9%"]))
@@ -100,18 +90,12 @@ test "any other weight with a point is divided" with scenarios {
 
 test "more oil than fruit is divided, with a warning" with scenarios {
   with_tool(() => {
-    expect run_command("-", input: "tank, 5 g\nAna, 5 g, 9%").stderr == far_tank
-    result = run_command("-", input: "tank, 6 g\nAna, 5 g, 9%")
+    expect run_on("tank, 5 g\nAna, 5 g, 9%").stderr == far_tank
+    result = run_on("tank, 6 g\nAna, 5 g, 9%")
     expect result.exit_code == 0 and result.stderr == heavy_tank
     expect shares_in(result) == ["Ana 6", "Total 6"]
   })
 }
-
-const heavy_tank = "oilshare: warning: the oil weighs more than all the fruit, "
-  + "so check the weights and their units\n"
-
-const far_tank = "oilshare: warning: the tank is far from the oil that the tests found, "
-  + "so check the weights and their units\n"
 
 test "a tank that's far from the claims gets one warning, whatever was taken" with scenarios {
   (tank, warning) = each(
@@ -148,11 +132,6 @@ test "the tank is compared with the claims exactly, however small or large" with
   })
 }
 
-fn unlikely_test(line_number: Int, percent: Str) -> Text {
-  "oilshare: warning: line {line_number}: the test result {percent}% is unlikely, "
-    + "so check its digits: most are from 5% to 40%\n"
-}
-
 test "an unlikely test result is divided, with a warning" with scenarios {
   with_tool(() => {
     swapped = run_on("tank, 100 kg\nAna, 250 kg, 81%\nBo, 250 kg, 18%\n")
@@ -176,11 +155,6 @@ test "exactly 5% or 40% gets no warning, and anything beyond does" with scenario
   })
 }
 
-fn row_of_totals(line_number: Int) -> Text {
-  "oilshare: warning: line {line_number}: this name reads like a row of totals, "
-    + "so check that it's a grower\n"
-}
-
 test "every name for totals gets one warning, however it's written" (style: Style) with scenarios {
   with_tool(() => {
     for name in ["Total", "Totals", "Totale", "Subtotal", "Grand total", "Sum"] {
@@ -199,11 +173,6 @@ test "only a delivery's whole name reads like a row of totals" with scenarios {
   with_tool(() => {
     expect run_on("{lines}\n{name}, 1 kg, 9%").stderr == row_of_totals(1) + skipped_delivery(4)
   })
-}
-
-fn skipped_delivery(line_number: Int) -> Text {
-  "oilshare: warning: line {line_number}: this comment reads like a delivery, "
-    + "so check that it's meant to get no oil\n"
 }
 
 test "a comment that reads like a delivery is skipped, with a warning" with scenarios {
@@ -280,6 +249,7 @@ test "the help says what the tank's line is, after its examples of takings" with
 
 test "a statement that can't be written exits with 3" with scenarios {
   with_tool(() => {
+    write_file("pressing.txt", small_pressing)
     process = start_command("pressing.txt")
     process.close_output()
     expect process.wait_for_exit(1m) == 3
@@ -294,8 +264,6 @@ test "a statement that can't be written isn't followed by warnings" with scenari
     expect process.wait_for_exit(1m) == 3 and not process.stderr().contains("warning")
   })
 }
-
-fn run_on(text: Text) -> CommandResult { run_command("-", input: text) }
 
 // Follows the spec's words, a gram at a time, and calls none of the program's code.
 fn model_shares(tank: Int, loads: [Load]) -> List<Text> {
@@ -366,8 +334,7 @@ test "a file that's divided gets each of its warnings in order, and a refused on
   with_tool(() => {
     result = run_on(file.text())
     if model_shares(file.tank, file.loads()).is_empty() {
-      expect result
-        == refusal(["no delivery has any oil in it, so there are no claims to divide by"])
+      expect result == refusal([no_oil_found])
     } else {
       expect result.exit_code == 0 and result.stderr == model_warnings(file)
     }

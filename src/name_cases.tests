@@ -1,6 +1,6 @@
 // The owner's own cases for how names are printed and ordered, each with its whole statement.
 import server/scenarios { CommandResult }
-import ./settled_cases { expect_run }
+import ./runs { expect_run }
 
 test "an Arabic name has a left-to-right mark on each side, in every table" with scenarios {
   file = """

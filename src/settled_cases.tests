@@ -1,13 +1,6 @@
 // The owner's own cases for tolls and takings, each with the whole of its statement.
-import server/scenarios { CommandResult, run_command }
-import ./main
-
-pub fn expect_run(file: Str, expected: CommandResult) {
-  scenarios.run(main.main, autostart: false, files: [("pressing.txt", file.bytes)], () => {
-    expect run_command("pressing.txt") == expected
-    expect run_command("-", input: file) == expected
-  })
-}
+import server/scenarios { CommandResult }
+import ./runs { expect_run, refusal }
 
 test "a toll and takings come off the shares" with scenarios {
   file = """
@@ -360,10 +353,6 @@ test "if the whole tank was taken, nothing is poured" with scenarios {
   expect_run(file, CommandResult { exit_code: 0, stdout })
 }
 
-fn refusal(problem: Str) -> CommandResult {
-  CommandResult { exit_code: 1, stderr: "oilshare: {problem}\noilshare: nothing was divided\n" }
-}
-
 test "a taking under a misspelled name is refused" with scenarios {
   file = """
     tank, 90 kg
@@ -373,7 +362,7 @@ test "a taking under a misspelled name is refused" with scenarios {
     Maria Rosi, took, 5 kg
     """
   problem = "line 5: this name has no delivery, so check its spelling"
-  expect_run(file, refusal(problem))
+  expect_run(file, refusal([problem]))
 }
 
 test "a second toll is refused, even at the same rate" with scenarios {
@@ -385,7 +374,7 @@ test "a second toll is refused, even at the same rate" with scenarios {
     ANA, toll, 5%
     """
   problem = "line 5: this toll was already given on line 2"
-  expect_run(file, refusal(problem))
+  expect_run(file, refusal([problem]))
 }
 
 test "takings of more than the tank are refused" with scenarios {
@@ -397,7 +386,7 @@ test "takings of more than the tank are refused" with scenarios {
     Bo, took, 45001 g
     """
   problem = "the oil taken adds up to 90001 g, more than the tank's 90000 g"
-  expect_run(file, refusal(problem))
+  expect_run(file, refusal([problem]))
 }
 
 test "takings in litres and millilitres come off the shares, in grams" with scenarios {
@@ -691,7 +680,7 @@ test "volumes that weigh a gram more than the tank are refused" with scenarios {
     Bo, took, 25 L
     """
   problem = "the oil taken adds up to 45800 g, more than the tank's 45799 g"
-  expect_run(file, refusal(problem))
+  expect_run(file, refusal([problem]))
 }
 
 test "a volume that may have a point between thousands is refused" with scenarios {
@@ -702,7 +691,7 @@ test "a volume that may have a point between thousands is refused" with scenario
     Ana, took, 1.250 L
     """
   problem = `line 4: the volume "1.250 L" can be read in two ways: write 1250 L or 1250 ml`
-  expect_run(file, refusal(problem))
+  expect_run(file, refusal([problem]))
 }
 
 test "a volume in ml has no decimals" with scenarios {
@@ -715,7 +704,7 @@ test "a volume in ml has no decimals" with scenarios {
     """
   problem = `line 5: can't read the weight or volume "750.5 ml": `
     + "write it to the gram or millilitre, as in 4.58 kg, 4580 g, 5 L or 750 ml"
-  expect_run(file, refusal(problem))
+  expect_run(file, refusal([problem]))
 }
 
 test "the tank can't be a volume" with scenarios {
@@ -726,5 +715,5 @@ test "the tank can't be a volume" with scenarios {
     Ana, took, 5 L
     """
   problem = `line 3: can't read the weight "50 L": write it to the gram, as in 412.5 kg or 412500 g`
-  expect_run(file, refusal(problem))
+  expect_run(file, refusal([problem]))
 }

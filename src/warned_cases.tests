@@ -1,9 +1,6 @@
 // The owner's own cases for slips that are warned of, each with the whole of its statement.
 import server/scenarios { CommandResult }
-import ./settled_cases { expect_run }
-
-const far_tank = "oilshare: warning: the tank is far from the oil that the tests found, "
-  + "so check the weights and their units\n"
+import ./runs { expect_run, far_tank, row_of_totals }
 
 test "a tank just under half the claims is divided, with a warning" with scenarios {
   file = """
@@ -48,8 +45,7 @@ test "a tank just under half the claims is divided, with a warning" with scenari
     Total       44999
 
     """
-  stderr = far_tank
-  expect_run(file, CommandResult { exit_code: 0, stdout, stderr })
+  expect_run(file, CommandResult { exit_code: 0, stdout, stderr: far_tank })
 }
 
 test "a tank just over one and a half times the claims is divided, with a warning" with scenarios {
@@ -95,8 +91,7 @@ test "a tank just over one and a half times the claims is divided, with a warnin
     Total      135001
 
     """
-  stderr = far_tank
-  expect_run(file, CommandResult { exit_code: 0, stdout, stderr })
+  expect_run(file, CommandResult { exit_code: 0, stdout, stderr: far_tank })
 }
 
 test "a row of totals is still counted, with a warning" with scenarios {
@@ -139,7 +134,5 @@ test "a row of totals is still counted, with a warning" with scenarios {
     Total       90000
 
     """
-  stderr = "oilshare: warning: line 4: this name reads like a row of totals, "
-    + "so check that it's a grower\n"
-  expect_run(file, CommandResult { exit_code: 0, stdout, stderr })
+  expect_run(file, CommandResult { exit_code: 0, stdout, stderr: row_of_totals(4) })
 }
