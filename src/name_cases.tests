@@ -270,3 +270,110 @@ test "a plain letter comes first even before a curly apostrophe" with scenarios 
     """
   expect_run(file, CommandResult { exit_code: 0, stdout })
 }
+
+test "names are matched and ordered by Unicode's rules, ignoring capitals" with scenarios {
+  file = """
+    tank, 75001 g
+    Østby, 100 kg, 20%
+    weiss, 60.5 kg, 1.825E+01%
+    Plot 2, 100 kg, 20%
+    Weiß, +40000 g, 21%
+    Plot   10, 100 kg, 20%
+    Zeno, 0 kg, 18%
+    """
+  stdout = """
+    Oil in the tank: 75001 g
+
+    1. Each delivery claims its weight times its tested oil content.
+
+    Grower   Fruit (kg)  Oil (%)  Claim (g)
+    Plot 10       100.0    20.00   20000.00
+    Plot 2        100.0    20.00   20000.00
+    Weiß           40.0    21.00    8400.00
+    Weiß           60.5    18.25   11041.25
+    Zeno            0.0    18.00       0.00
+    Østby         100.0    20.00   20000.00
+
+    Total         400.5            79441.25
+
+    2. A grower's exact share is 75001 g x their claims / 79441.25.
+
+    Grower   Claims (g)  Rounded down (g)  Fraction lost
+    Plot 10    20000.00             18882     8254/63553
+    Plot 2     20000.00             18882     8254/63553
+    Weiß       19441.25             18354    38791/63553
+    Zeno           0.00                 0              0
+    Østby      20000.00             18882     8254/63553
+
+    Total      79441.25             75000
+
+    3. That leaves 1 g. The largest fractions lost get one gram apiece.
+
+    Grower   Fraction lost  About  Leftover (g)
+    Weiß       38791/63553  0.610             1
+    Plot 10     8254/63553  0.130             0
+    Plot 2      8254/63553  0.130             0
+    Østby       8254/63553  0.130             0
+    Zeno                 0  0.000             0
+
+    Total                                     1
+
+    4. Each grower takes home:
+
+    Grower   Share (g)
+    Plot 10      18882
+    Plot 2       18882
+    Weiß         18355
+    Zeno             0
+    Østby        18882
+
+    Total        75001
+
+    """
+  expect_run(file, CommandResult { exit_code: 0, stdout })
+}
+
+test "a very wide name is printed in full, and isn't lined up" with scenarios {
+  file = """
+    tank, 240 kg
+    "Società Cooperativa Agricola Olivicoltori della Valle del Belice, Castelvetrano", 1200 kg, 19%
+    Bo, 250 kg, 16%
+    """
+  stdout = """
+    Oil in the tank: 240000 g
+
+    1. Each delivery claims its weight times its tested oil content.
+
+    Grower  Fruit (kg)  Oil (%)  Claim (g)
+    Bo             250       16      40000
+    Società Cooperativa Agricola Olivicoltori della Valle del Belice, Castelvetrano  1200       19     228000
+
+    Total         1450              268000
+
+    2. A grower's exact share is 240000 g x their claims / 268000.
+
+    Grower  Claims (g)  Rounded down (g)  Fraction lost
+    Bo           40000             35820          60/67
+    Società Cooperativa Agricola Olivicoltori della Valle del Belice, Castelvetrano  228000            204179           7/67
+
+    Total       268000            239999
+
+    3. That leaves 1 g. The largest fractions lost get one gram apiece.
+
+    Grower  Fraction lost  About  Leftover (g)
+    Bo              60/67  0.896             1
+    Società Cooperativa Agricola Olivicoltori della Valle del Belice, Castelvetrano  7/67  0.104             0
+
+    Total                                    1
+
+    4. Each grower takes home:
+
+    Grower  Share (g)
+    Bo          35821
+    Società Cooperativa Agricola Olivicoltori della Valle del Belice, Castelvetrano  204179
+
+    Total      240000
+
+    """
+  expect_run(file, CommandResult { exit_code: 0, stdout })
+}

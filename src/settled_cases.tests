@@ -717,3 +717,150 @@ test "the tank can't be a volume" with scenarios {
   problem = `line 3: can't read the weight "50 L": write it to the gram, as in 412.5 kg or 412500 g`
   expect_run(file, refusal([problem]))
 }
+
+test "two tins of 125 ml count as much as one of 250 ml" with scenarios {
+  file = """
+    tank, 40 kg
+    Ana, took, 125 ml
+    Ana, 100 kg, 20%
+    Bo, 100 kg, 20%
+    Ana, took, 125 ml
+    Bo, took, 250 ml
+    """
+  stdout = """
+    Oil in the tank: 40000 g
+
+    1. Each delivery claims its weight times its tested oil content.
+
+    Grower  Fruit (kg)  Oil (%)  Claim (g)
+    Ana            100       20      20000
+    Bo             100       20      20000
+
+    Total          200               40000
+
+    2. A grower's exact share is 40000 g x their claims / 40000.
+
+    Grower  Claims (g)  Rounded down (g)  Fraction lost
+    Ana          20000             20000              0
+    Bo           20000             20000              0
+
+    Total        40000             40000
+
+    3. Every share came out whole, so nothing is left over.
+
+    4. Each grower's share is:
+
+    Grower  Share (g)
+    Ana         20000
+    Bo          20000
+
+    Total       40000
+
+    5. The mill's toll, rounded down, and the oil already taken come off each share.
+       A litre of oil counts as 916 g.
+
+    Grower  Share (g)  Toll (%)  Toll (g)  Taken (g)  Due (g)
+    Ana         20000         0         0        229    19771
+    Bo          20000         0         0        229    19771
+
+    Total       40000                   0        458    39542
+
+    6. The 39542 g left in the tank covers what the growers are due.
+
+    7. Pour from the tank:
+
+    Grower    Pour (g)  Still owed (g)  Owes back (g)
+    Ana          19771               0              0
+    Bo           19771               0              0
+
+    The mill         0               0              0
+    Total        39542               0              0
+
+    """
+  expect_run(file, CommandResult { exit_code: 0, stdout })
+}
+
+test "growers can be called Mill Toll and The mill" with scenarios {
+  file = """
+    tank, 90 kg
+    mill toll, 10%
+    Mill Toll, 300 kg, 20%
+    The mill, 250 kg, 16%
+    MILL TOLL, toll, 2.5%
+    mill toll, took, 4 kg
+    """
+  stdout = """
+    Oil in the tank: 90000 g
+
+    1. Each delivery claims its weight times its tested oil content.
+
+    Grower     Fruit (kg)  Oil (%)  Claim (g)
+    Mill Toll         300       20      60000
+    The mill          250       16      40000
+
+    Total             550              100000
+
+    2. A grower's exact share is 90000 g x their claims / 100000.
+
+    Grower     Claims (g)  Rounded down (g)  Fraction lost
+    Mill Toll       60000             54000              0
+    The mill        40000             36000              0
+
+    Total          100000             90000
+
+    3. Every share came out whole, so nothing is left over.
+
+    4. Each grower's share is:
+
+    Grower     Share (g)
+    Mill Toll      54000
+    The mill       36000
+
+    Total          90000
+
+    5. The mill's toll, rounded down, and the oil already taken come off each share.
+
+    Grower     Share (g)  Toll (%)  Toll (g)  Taken (g)  Due (g)
+    Mill Toll      54000       2.5      1350       4000    48650
+    The mill       36000      10.0      3600          0    32400
+
+    Total          90000                4950       4000    81050
+
+    6. The 86000 g left in the tank covers what the growers are due.
+
+    7. Pour from the tank:
+
+    Grower     Pour (g)  Still owed (g)  Owes back (g)
+    Mill Toll     48650               0              0
+    The mill      32400               0              0
+
+    The mill       4950               0              0
+    Total         86000               0              0
+
+    """
+  expect_run(file, CommandResult { exit_code: 0, stdout })
+}
+
+test "a taking is reported too if its grower's only delivery can't be split into cells"
+    with scenarios {
+  file = """
+    tank, 90 kg
+    Ana, "250 kg, 18%
+    Bo, 250 kg, 18%
+    Ana, took, 5 L
+    """
+  expect_run(file, refusal([
+    "line 2: a quote is out of place: put quotes around a whole name, or none",
+    "line 4: this name has no delivery, so check its spelling",
+  ]))
+}
+
+test "a rate needs its percent sign" with scenarios {
+  file = """
+    tank, 90 kg
+    Ana, 250 kg, 18%
+    mill toll, 0.1
+    """
+  problem = `line 3: can't read the rate "0.1": write it as in 12.5%, with up to 4 decimals`
+  expect_run(file, refusal([problem]))
+}

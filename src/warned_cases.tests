@@ -1,6 +1,6 @@
 // The owner's own cases for slips that are warned of, each with the whole of its statement.
 import server/scenarios { CommandResult }
-import ./runs { expect_run, far_tank, row_of_totals }
+import ./runs { expect_run, far_tank, heavy_tank, no_oil_found, refusal, row_of_totals }
 
 test "a tank just under half the claims is divided, with a warning" with scenarios {
   file = """
@@ -135,4 +135,48 @@ test "a row of totals is still counted, with a warning" with scenarios {
 
     """
   expect_run(file, CommandResult { exit_code: 0, stdout, stderr: row_of_totals(4) })
+}
+
+test "oil that outweighs the fruit is divided, with a warning" with scenarios {
+  file = "tank, 90 kg\rAna, 300 g, 20%\rBo, 250 g, 16%"
+  stdout = """
+    Oil in the tank: 90000 g
+
+    1. Each delivery claims its weight times its tested oil content.
+
+    Grower  Fruit (kg)  Oil (%)  Claim (g)
+    Ana           0.30       20         60
+    Bo            0.25       16         40
+
+    Total         0.55                 100
+
+    2. A grower's exact share is 90000 g x their claims / 100.
+
+    Grower  Claims (g)  Rounded down (g)  Fraction lost
+    Ana             60             54000              0
+    Bo              40             36000              0
+
+    Total          100             90000
+
+    3. Every share came out whole, so nothing is left over.
+
+    4. Each grower takes home:
+
+    Grower  Share (g)
+    Ana         54000
+    Bo          36000
+
+    Total       90000
+
+    """
+  expect_run(file, CommandResult { exit_code: 0, stdout, stderr: heavy_tank })
+}
+
+test "an empty tank with no claims is refused, and not warned of" with scenarios {
+  file = """
+    tank, 0 g
+    Ana, 250 kg, 0%
+    Bo, 0 kg, 18%
+    """
+  expect_run(file, refusal([no_oil_found]))
 }
