@@ -7,18 +7,21 @@ fn problems_in(text: Str) -> List<Text> {
   []
 }
 
+const maria = Delivery { grower: "maria", spelling: "Maria", fruit: 412_500, oil: 182_000 }
+
 test "a file has a tank and deliveries, in any order" {
-  maria = Delivery { grower: "maria", spelling: "Maria", fruit: 412_500, oil: 182_000 }
   text = each(
     "tank, 70 kg\nMaria, 412.5 kg, 18.2%\n",
-    "Maria, 412.5 kg, 18.2%\n\n# Luca's \"late, 5 kg, 9%\n#\nTank, 70000 g",
+    "Maria, 412.5 kg, 18.2%\n\n# Luca's \"late\n#\nTank, 70000 g",
     "\u{feff}tank,70 kg,\r\n,,\r\n\"Maria\",412.5 kg,18.2%\r\n",
     "tank, 70 kg\n# An old Mac's line ending\rMaria, 412.5 kg, 18.2%",
   )
+  expect parse(text) == Pressing { tank: 70_000, deliveries: [maria], terms: [], warnings: [] }
+}
 
-  // A name may have a quote inside it, so the comment about Luca would pass for a delivery.
-  about_luca = Warning { line_number: 3, doubt: :delivery_in_comment }
-  warnings: List<Warning> = if text.contains("Luca") { [about_luca] } else { [] }
+test "a comment with a quote inside it can still read like a delivery, as a name may have one" {
+  text = "Maria, 412.5 kg, 18.2%\n\n# Luca's \"late, 5 kg, 9%\n#\nTank, 70000 g"
+  warnings = [Warning { line_number: 3, doubt: :delivery_in_comment }]
   expect parse(text) == Pressing { tank: 70_000, deliveries: [maria], terms: [], warnings }
 }
 
@@ -89,7 +92,7 @@ test "a grower's toll and takings are matched as names are, and may come before 
     == [Term.taking("ana", :weight(5)), Term.toll("ana", 0), Term.taking("ana", :weight(5))]
 }
 
-test "a grower can be called by any of the new words" {
+test "a grower can be called Toll, Took or Mill Toll" {
   name = each("toll", "took", "mill toll")
   read = parse("tank, 1 g\n{name}, 5 kg, 9%\n{name}, toll, 3%\n{name}, took, 1 g\nmill toll, 4%")
   expect read.deliveries.map(each => each.grower) == [name]

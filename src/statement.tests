@@ -6,7 +6,7 @@ fn statement_for(text: Str) -> Text {
   write(file.tank, file.deliveries, [], pressing.divide(file.tank, file.deliveries), none)
 }
 
-test "the statement shows each step" {
+test "the statement shows each part" {
   file = """
     tank, 184.35 kg
     Maria Rossi, 412.5 kg, 18.2%
@@ -97,7 +97,7 @@ test "one very long name doesn't make every row as long" {
 // The rest of this file reads a statement as a grower with a calculator would. It works out each
 // figure afresh from the deliveries, and shares no arithmetic or formatting with the program.
 
-// The parts of a statement that haven't been read yet, which have blank lines between them.
+// What hasn't been read yet of a statement, cut at its blank lines.
 type Paper { paragraphs: List<Text> }
 
 fn Paper.next(edit self) -> Text { @paragraphs.remove(0) }
@@ -155,12 +155,12 @@ fn Paper.check_deliveries(edit self, deliveries: [Delivery], total: Int) {
     expect units(row[3], 6) == units(row[1], 3) * units(row[2], 4)
   }
 
-  [["Total", fruit, claimed]] = @next_rows() else panic("step 1 has no total")
+  [["Total", fruit, claimed]] = @next_rows() else panic("part 1 has no total")
   expect units(fruit, 3) == deliveries.sum(line => Int(line.fruit))
   expect units(claimed, 6) == total
 }
 
-// Returns each grower's fraction as it's printed, since step 3 has to repeat it.
+// Returns each grower's fraction as it's printed, since part 3 has to repeat it.
 fn Paper.check_exact_shares(edit self, tank: Int, growers: [Figures], total: Int) -> List<Text> {
   heading = @next()
   rows = @next_rows()
@@ -182,7 +182,7 @@ fn Paper.check_exact_shares(edit self, tank: Int, growers: [Figures], total: Int
   }
 
   expect denominators.size <= 1 and not denominators.has(0)
-  [["Total", claimed, rounded_down]] = @next_rows() else panic("step 2 has no total")
+  [["Total", claimed, rounded_down]] = @next_rows() else panic("part 2 has no total")
   expect units(claimed, 6) == total
   expect rounded_down == "{growers.sum(grower => grower.rounded_down)}"
   expect heading == "2. A grower's exact share is {tank} g x their claims / {claimed}."
@@ -195,8 +195,14 @@ fn place_of(at: Int, growers: [Figures]) -> Int {
     + growers[at..].count(other => other.lost > growers[at].lost)
 }
 
-fn Paper.check_leftovers(edit self, left: Int, growers: [Figures], fractions: [Text], total: Int) {
-  if left == 0 {
+fn Paper.check_leftovers(
+  edit self,
+  leftover: Int,
+  growers: [Figures],
+  fractions: [Text],
+  total: Int,
+) {
+  if leftover == 0 {
     expect @next() == "3. Every share came out whole, so nothing is left over."
     return
   }
@@ -212,12 +218,17 @@ fn Paper.check_leftovers(edit self, left: Int, growers: [Figures], fractions: [T
     [name, fraction, about, grams] = rows[place + 1] else panic("a cell is missing")
     expect name == grower.name and fraction == fractions[at]
     expect units(about, 3) == (i128(grower.lost) * 2000 + total) / (i128(total) * 2)
-    expect grams == if place < left { "1" } else { "0" }
-    if place < left { lost_by_winners.add(grower.lost) } else { lost_by_others.add(grower.lost) }
+    expect grams == if place < leftover { "1" } else { "0" }
+    if place < leftover {
+      lost_by_winners.add(grower.lost)
+    } else {
+      lost_by_others.add(grower.lost)
+    }
   }
 
-  expect @next_rows() == [["Total", "{left}"]]
-  expect heading[0] == "3. That leaves {left} g. The largest fractions lost get one gram apiece."
+  expect @next_rows() == [["Total", "{leftover}"]]
+  expect heading[0]
+    == "3. That leaves {leftover} g. The largest fractions lost get one gram apiece."
   if lost_by_winners.has_any(lost_by_others) {
     expect heading[1..]
       == ["   There was an exact tie for the last gram, settled in order of name."]
@@ -226,13 +237,16 @@ fn Paper.check_leftovers(edit self, left: Int, growers: [Figures], fractions: [T
   }
 }
 
-fn final_grams(left: Int, growers: [Figures]) -> List<Int> {
-  List.filled_by(growers.size, at => growers[at].rounded_down + Int(place_of(at, growers) < left))
+fn final_grams(leftover: Int, growers: [Figures]) -> List<Int> {
+  List.filled_by(
+    growers.size,
+    at => growers[at].rounded_down + Int(place_of(at, growers) < leftover),
+  )
 }
 
-fn Paper.check_final_shares(edit self, heading: Str, tank: Int, left: Int, growers: [Figures]) {
+fn Paper.check_final_shares(edit self, heading: Str, tank: Int, leftover: Int, growers: [Figures]) {
   var expected: Rows = [["Grower", "Share (g)"]]
-  for at, grams in final_grams(left, growers) { expected.push([growers[at].name, "{grams}"]) }
+  for at, grams in final_grams(leftover, growers) { expected.push([growers[at].name, "{grams}"]) }
   expect @next() == heading
   expect @next_rows() == expected
   expect @next_rows() == [["Total", "{tank}"]]
@@ -292,51 +306,51 @@ fn Paper.check_dues(edit self, dues: [Due], terms: [Term]) {
 }
 
 // `waiting` are the growers with a positive due. Returns what each of them is poured.
-fn Paper.check_what_is_left(edit self, oil: Int, waiting: [Due]) -> List<Int> {
+fn Paper.check_what_is_left(edit self, left_in_tank: Int, waiting: [Due]) -> List<Int> {
   total = waiting.sum(each => each.due)
-  if oil >= total {
-    expect @next() == "6. The {oil} g left in the tank covers what the growers are due."
+  if left_in_tank >= total {
+    expect @next() == "6. The {left_in_tank} g left in the tank covers what the growers are due."
     return waiting.map(each => each.due)
   }
 
-  parts = waiting.map(each => Figures {
+  rations = waiting.map(each => Figures {
     name: each.name,
     claimed: each.due,
-    rounded_down: Int(i128(oil) * each.due / total),
-    lost: Int(i128(oil) * each.due % total),
+    rounded_down: Int(i128(left_in_tank) * each.due / total),
+    lost: Int(i128(left_in_tank) * each.due % total),
   })
 
-  left = oil - parts.sum(each => each.rounded_down)
+  leftover = left_in_tank - rations.sum(each => each.rounded_down)
   var heading: List<Text> = [
-    "6. The {oil} g left in the tank doesn't cover what the growers are due.",
-    "   A grower's exact part is {oil} g x their due / {total}, rounded as in 2 and 3.",
+    "6. The {left_in_tank} g left in the tank doesn't cover what the growers are due.",
+    "   A grower's exact part is {left_in_tank} g x their due / {total}, rounded as in 2 and 3.",
   ]
 
-  losses = parts.map(each => each.lost).sorted().reversed()
-  if left > 0 and losses[left - 1] == losses[left] {
+  losses = rations.map(each => each.lost).sorted().reversed()
+  if leftover > 0 and losses[leftover - 1] == losses[leftover] {
     heading.push("   There was an exact tie for the last gram, settled in order of name.")
   }
 
   var factor = total
   for lost in losses { factor = factor.gcd(lost) }
   var expected: Rows = [["Grower", "Due (g)", "Rounded down (g)", "Fraction lost", "Leftover (g)"]]
-  for at, each in parts {
+  for at, each in rations {
     fraction = if each.lost == 0 { "0" } else { "{each.lost / factor}/{total / factor}" }
-    leftover = if place_of(at, parts) < left { "1" } else { "0" }
-    expected.push([each.name, "{each.claimed}", "{each.rounded_down}", fraction, leftover])
+    extra = if place_of(at, rations) < leftover { "1" } else { "0" }
+    expected.push([each.name, "{each.claimed}", "{each.rounded_down}", fraction, extra])
   }
 
   expect @next() == heading.join("\n")
   expect @next_rows() == expected
-  expect @next_rows() == [["Total", "{total}", "{oil - left}", "{left}"]]
-  final_grams(left, parts)
+  expect @next_rows() == [["Total", "{total}", "{left_in_tank - leftover}", "{leftover}"]]
+  final_grams(leftover, rations)
 }
 
 fn Paper.check_settlement(edit self, tank: Int, dues: [Due], terms: [Term]) {
   @check_dues(dues, terms)
-  oil = tank - dues.sum(each => each.taken)
-  var pours = @check_what_is_left(oil, dues.filter(each => each.due > 0))
-  for_mill = oil - pours.sum()
+  left_in_tank = tank - dues.sum(each => each.taken)
+  var pours = @check_what_is_left(left_in_tank, dues.filter(each => each.due > 0))
+  for_mill = left_in_tank - pours.sum()
 
   var expected: Rows = [["Grower", "Pour (g)", "Still owed (g)", "Owes back (g)"]], debts = 0
   for each in dues {
@@ -353,7 +367,7 @@ fn Paper.check_settlement(edit self, tank: Int, dues: [Due], terms: [Term]) {
   expect @next_rows() == expected
   expect @next_rows() == [
     ["The mill", "{for_mill}", "{dues.sum(each => each.toll) - for_mill}", "0"],
-    ["Total", "{oil}", "{debts}", "{debts}"],
+    ["Total", "{left_in_tank}", "{debts}", "{debts}"],
   ]
 }
 
@@ -361,21 +375,21 @@ fn check_every_figure(tank: Grams, deliveries: [Delivery], terms: [Term] = []) {
   total = deliveries.sum(line => line.fruit * line.oil)
   if total == 0 { return }  // Such a pressing is refused, and has no statement.
   growers = figures_for(tank, deliveries, total)
-  left = tank - growers.sum(grower => grower.rounded_down)
+  leftover = tank - growers.sum(grower => grower.rounded_down)
 
   division = pressing.divide(tank, deliveries)
   settled = settlement.settle_if_needed(tank, division, terms)
   printed = write(tank, deliveries, terms, division, settled)
-  var paper = Paper { paragraphs: printed.split_text("\n\n").map(part => "{part}") }
+  var paper = Paper { paragraphs: printed.split_text("\n\n").map(paragraph => "{paragraph}") }
   expect paper.next() == "Oil in the tank: {tank} g"
   paper.check_deliveries(deliveries, total)
   fractions = paper.check_exact_shares(tank, growers, total)
-  paper.check_leftovers(left, growers, fractions, total)
+  paper.check_leftovers(leftover, growers, fractions, total)
   if terms.is_empty() {
-    paper.check_final_shares("4. Each grower takes home:", tank, left, growers)
+    paper.check_final_shares("4. Each grower takes home:", tank, leftover, growers)
   } else {
-    paper.check_final_shares("4. Each grower's share is:", tank, left, growers)
-    shares = final_grams(left, growers)
+    paper.check_final_shares("4. Each grower's share is:", tank, leftover, growers)
+    shares = final_grams(leftover, growers)
     dues = List.filled_by(growers.size, at => due_for(growers[at].name, shares[at], terms))
     paper.check_settlement(tank, dues, terms)
   }
@@ -430,20 +444,20 @@ test "every figure is right for every small volume" {
 
 type Member = Int where 0 <= it < 12
 type Zeros = Int where 0 <= it <= 4
-data Load { member: Member, in_capitals: Bool, fruit: u32, oil: pressing.PartsPerMillion }
+data MemberDelivery { member: Member, in_capitals: Bool, fruit: u32, oil: pressing.PartsPerMillion }
 
 // A column drops the zeros that all of its figures end in, so round figures are drawn too.
 test "every figure is right in any pressing" (
   tank: Grams,
-  loads: List<Load>,
+  drawn: List<MemberDelivery>,
   fruit_zeros: Zeros,
   oil_zeros: Zeros,
 ) {
-  check_every_figure(tank, loads.map(load => Delivery {
-    grower: "plot {load.member}",
-    spelling: if load.in_capitals { "PLOT {load.member}" } else { "Plot {load.member}" },
-    fruit: Int(load.fruit) - Int(load.fruit) % 10.pow(fruit_zeros),
-    oil: load.oil - load.oil % 10.pow(oil_zeros),
+  check_every_figure(tank, drawn.map(line => Delivery {
+    grower: "plot {line.member}",
+    spelling: if line.in_capitals { "PLOT {line.member}" } else { "Plot {line.member}" },
+    fruit: Int(line.fruit) - Int(line.fruit) % 10.pow(fruit_zeros),
+    oil: line.oil - line.oil % 10.pow(oil_zeros),
   }))
 }
 
@@ -455,16 +469,16 @@ test "every figure is right in any settlement" (
   mill_toll: pressing.PartsPerMillion?,
   zeros: Zeros,
 ) {
-  var deliveries = List<Delivery>(), terms = List<Term>(), left = Int(tank)
+  var deliveries = List<Delivery>(), terms = List<Term>(), left_in_tank = Int(tank)
   for at, customer in customers {
     grower = "plot {at}"
     deliveries.push(Delivery { grower, spelling: "Plot {at}", fruit: Int(customer.fruit), oil: 9 })
     if customer.rate is some(rate) { terms.push(:toll(grower, rate - rate % 10.pow(zeros))) }
     for (wanted, is_volume) in customer.takings {
       // A millilitre weighs less than a gram, so either kind fits in what's left.
-      amount = wanted % (left + 1)
+      amount = wanted % (left_in_tank + 1)
       terms.push(:taking(grower, if is_volume { :volume(amount) } else { :weight(amount) }))
-      left -= amount
+      left_in_tank -= amount
     }
   }
 
@@ -493,14 +507,14 @@ type NameSize = Int where 1 <= it <= 500
 
 test "a row is only long if its own name is" (
   tank: Grams,
-  loads: List<Load>,
+  drawn: List<MemberDelivery>,
   sizes: [NameSize; 3],
 ) {
-  deliveries = loads.map(load => Delivery {
-    grower: "q".repeat(sizes[load.member % 3]),
-    spelling: "Q".repeat(sizes[load.member % 3]),
-    fruit: Int(load.fruit),
-    oil: load.oil,
+  deliveries = drawn.map(line => Delivery {
+    grower: "q".repeat(sizes[line.member % 3]),
+    spelling: "Q".repeat(sizes[line.member % 3]),
+    fruit: Int(line.fruit),
+    oil: line.oil,
   })
 
   check_every_figure(tank, deliveries)
