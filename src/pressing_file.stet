@@ -11,6 +11,7 @@ import csv
 import decimal
 import unicode
 import ./cells
+import ./names
 import ./pressing { Delivery, Grams, PartsPerMillion }
 import ./settlement { Term }
 
@@ -106,7 +107,7 @@ fn split_line(line: Str) -> Row {
 type Subject = tank | delivery(Text) | mill_toll | toll(Text) | taking(Text)
 
 fn key_of(cell: Str) -> Text? {
-  name = cells.read_name(cell) catch _ { return none }
+  name = names.read_name(cell) catch _ { return none }
   name.key
 }
 
@@ -136,7 +137,7 @@ type Line =
   | bad(Subject?, Text)
 
 // A cell that's left off the end of a row is read as an empty one, and so is reported as missing.
-fn read_figures(subject: Subject, take name: cells.Name, row: [Text]) -> Line {
+fn read_figures(subject: Subject, take name: names.Name, row: [Text]) -> Line {
   (second, third) = (row.get(1) else "", row.get(2) else "")
   match subject {
     :tank => {
@@ -164,25 +165,6 @@ fn read_figures(subject: Subject, take name: cells.Name, row: [Text]) -> Line {
   }
 }
 
-fn read_cells(line: Str) -> Line {
-  row = match split_line(line) {
-    :comment(text) => return :comment(text)
-    :cells(found) => found
-  }
-
-  name = cells.read_name(row.first() else return :blank)
-  if name.key.starts_with("#") { fail LayoutMistake.hash_before_name }
-  if not line.has(',') { fail LayoutMistake.no_commas }
-
-  subject = subject_of(name.key, row)
-  read_figures(subject, name, row) catch e {
-    match e {
-      LayoutMistake(mistake) => :bad(subject, explain(mistake))
-      cells.Mistake(mistake) => :bad(subject, mistake.message())
-    }
-  }
-}
-
 fn read_line(line: Str) -> Line {
   // Only a comment or a line with no cells is passed over, and a comment's text is kept.
   claim (result is :blank) == (split_line(line) returns :cells(row) and row.is_empty())
@@ -193,15 +175,15 @@ fn read_line(line: Str) -> Line {
   claim if result is :tank(grams) {
     split_line(line) returns :cells(row)
       and row.size == 2
-      and cells.read_name(row[0]).key == "tank"
+      and names.read_name(row[0]).key == "tank"
       and grams == cells.read_weight(row[1])
   }
 
   claim if result is :delivery(delivery) {
     split_line(line) returns :cells(row)
       and row.size == 3
-      and delivery.grower == cells.read_name(row[0]).key
-      and delivery.spelling == cells.read_name(row[0]).spelling
+      and delivery.grower == names.read_name(row[0]).key
+      and delivery.spelling == names.read_name(row[0]).spelling
       and delivery.fruit == cells.read_weight(row[1])
       and delivery.oil == cells.read_test(row[2])
   }
@@ -209,15 +191,15 @@ fn read_line(line: Str) -> Line {
   claim if result is :term(term) {
     split_line(line) returns :cells(row) and match term {
       :mill_toll(rate) => row.size == 2
-        and cells.read_name(row[0]).key == "mill toll"
+        and names.read_name(row[0]).key == "mill toll"
         and rate == cells.read_rate(row[1])
       :toll(grower, rate) => row.size == 3
-        and grower == cells.read_name(row[0]).key
-        and cells.read_name(row[1]).key == "toll"
+        and grower == names.read_name(row[0]).key
+        and names.read_name(row[1]).key == "toll"
         and rate == cells.read_rate(row[2])
       :taking(grower, oil) => row.size == 3
-        and grower == cells.read_name(row[0]).key
-        and cells.read_name(row[1]).key == "took"
+        and grower == names.read_name(row[0]).key
+        and names.read_name(row[1]).key == "took"
         and oil == cells.read_taking(row[2])
     }
   }
@@ -226,7 +208,7 @@ fn read_line(line: Str) -> Line {
   claim if line.has(',')
       and split_line(line) returns :cells(row)
       and row.size == 3
-      and cells.read_name(row[0]) returns name
+      and names.read_name(row[0]) returns name
       and name.key != "tank"
       and not name.key.starts_with("#")
       and cells.read_weight(row[1]) returns _
@@ -239,10 +221,25 @@ fn read_line(line: Str) -> Line {
     split_line(line) returns :cells(row) and row.size >= 2 and not cells.ends_in_unit(row[1])
   }
 
-  read_cells(line) catch e {
+  var subject_found: Subject? = none
+  {
+    row = match split_line(line) {
+      :comment(text) => return :comment(text)
+      :cells(found) => found
+    }
+
+    name = names.read_name(row.first() else return :blank)
+    if name.key.starts_with("#") { fail LayoutMistake.hash_before_name }
+    if not line.has(',') { fail LayoutMistake.no_commas }
+
+    subject = subject_of(name.key, row)
+    subject_found = subject
+    read_figures(subject, name, row)
+  } catch e {
     match e {
-      LayoutMistake(mistake) => :bad(none, explain(mistake))
-      cells.Mistake(mistake) => :bad(none, mistake.message())
+      LayoutMistake(mistake) => :bad(subject_found, explain(mistake))
+      names.Mistake(mistake) => :bad(subject_found, mistake.message)
+      cells.Mistake(mistake) => :bad(subject_found, mistake.message())
     }
   }
 }
