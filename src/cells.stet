@@ -3,15 +3,22 @@ import decimal
 import unicode
 import ./pressing { Grams, Millilitres, PartsPerMillion, Quantity }
 
+// Weights and volumes are written alike, each in a small unit or in a thousand of those.
+pub table Measure | small: Str | large: Str {
+  weight          | "g"        | "kg"
+  volume          | "ml"       | "L"
+}
+
+// A number of grams or of millilitres, which have the same range.
+pub type Count = Int where 0 <= it <= pressing.max_grams
+
 // The cases that hold a Text hold the cell as it was written.
 pub type Mistake =
   | missing_weight
   | unreadable_weight(Text)
-  | ambiguous_weight(Text, Grams)
-  | impossible_weight(Text)
   | unreadable_taking(Text)
-  | ambiguous_volume(Text, Millilitres)
-  | impossible_volume(Text)
+  | ambiguous_count(Measure, Text, Count)
+  | impossible_count(Measure, Text)
   | missing_test
   | unreadable_test(Text)
   | impossible_test(Text)
@@ -24,16 +31,13 @@ pub fn Mistake.message(self) -> Text {
     :missing_weight => "the weight is missing"
     :unreadable_weight(cell) =>
       "can't read the weight \"{cell}\": write it to the gram, as in 412.5 kg or 412500 g"
-    :ambiguous_weight(cell, figure) =>
-      "the weight \"{cell}\" can be read in two ways: write {figure} kg or {figure} g"
-    :impossible_weight(cell) =>
-      "the weight \"{cell}\" is impossible: it must be from 0 to {pressing.max_grams / 1000} kg"
     :unreadable_taking(cell) => "can't read the weight or volume \"{cell}\": "
       + "write it to the gram or millilitre, as in 4.58 kg, 4580 g, 5 L or 750 ml"
-    :ambiguous_volume(cell, figure) =>
-      "the volume \"{cell}\" can be read in two ways: write {figure} L or {figure} ml"
-    :impossible_volume(cell) => "the volume \"{cell}\" is impossible: "
-      + "it must be from 0 to {pressing.max_millilitres / 1000} L"
+    :ambiguous_count(measure, cell, count) =>
+      "the {measure.name} \"{cell}\" can be read in two ways: "
+        + "write {count} {measure.large} or {count} {measure.small}"
+    :impossible_count(measure, cell) => "the {measure.name} \"{cell}\" is impossible: "
+      + "it must be from 0 to {pressing.max_grams / 1000} {measure.large}"
     :missing_test => "the test result is missing"
     :unreadable_test(cell) =>
       "can't read the test result \"{cell}\": write it as in 18.25%, with up to 4 decimals"
@@ -75,16 +79,11 @@ pub fn read_weight(cell: Str) -> Grams {
 
   written = unicode.trim(cell)
   if written.is_empty() { fail Mistake.missing_weight }
-
-  lower = written.lower_ascii()
-  count = parse_grams(lower) else fail Mistake.unreadable_weight(written)
-  grams = Grams.of(count) else fail Mistake.impossible_weight(written)
-  if may_separate_thousands(lower, "kg") { fail Mistake.ambiguous_weight(written, grams) }
-  grams
+  read_count(written, :weight) else fail Mistake.unreadable_weight(written)
 }
 
 // True of every weight, even one that can't be read, so long as it has its unit.
-pub fn ends_in_unit(cell: Str) -> Bool {
+pub fn ends_in_weight_unit(cell: Str) -> Bool {
   claim if has_two_readings(cell, "kg") or read_weight(cell) returns _ { result }
 
   unicode.trim(cell).bytes.last() is some('g' | 'G')
@@ -112,57 +111,71 @@ pub fn read_taking(cell: Str) -> Quantity {
   }
 
   written = unicode.trim(cell)
-  if written.bytes.last() is some('l' | 'L') { return :volume(read_volume(written)) }
+  if written.is_empty() { fail Mistake.missing_weight }
 
-  grams = read_weight(cell) catch :unreadable_weight(_) { fail Mistake.unreadable_taking(written) }
-  :weight(grams)
+  measure: Measure = if written.bytes.last() is some('l' | 'L') { :volume } else { :weight }
+  count = read_count(written, measure) else fail Mistake.unreadable_taking(written)
+  if measure is :volume { :volume(count) } else { :weight(count) }
 }
 
-fn read_volume(written: Str) -> Millilitres {
+// Returns none if `written` isn't a number with one of the measure's units.
+fn read_count(written: Str, measure: Measure) -> Count? {
   lower = written.lower_ascii()
-  count = parse_millilitres(lower) else fail Mistake.unreadable_taking(written)
-  millilitres = Millilitres.of(count) else fail Mistake.impossible_volume(written)
-  if may_separate_thousands(lower, "l") { fail Mistake.ambiguous_volume(written, millilitres) }
-  millilitres
+  count =
+    Count.of(try parse_count(lower, measure)) else fail Mistake.impossible_count(measure, written)
+  if may_separate_thousands(lower, measure) {
+    fail Mistake.ambiguous_count(measure, written, count)
+  }
+
+  count
+}
+
+fn parse_count(lower: Str, measure: Measure) -> Int? {
+  claim every count: Count {
+    if lower == "{count} {measure.small}" { result == count }
+  }
+
+  claim every count: Count {
+    if lower.bytes == fixed_point_text(count, 3) + " ".bytes + measure.large.bytes.lower_ascii() {
+      result == count
+    }
+  }
+
+  (number, is_large) = try cut_unit(lower, measure)
+
+  // Unlike `read`, `read_entered` refuses 184.000 g, which is how much of Europe writes 184000 g.
+  if is_large { decimal.read(number, 3) } else { decimal.read_entered(number, 0) }
 }
 
 // Much of Europe writes 1250 kg as 1.250 kg, and 1250 L as 1.250 L.
-fn may_separate_thousands(written: Str, unit: Str) -> Bool {
-  number = written.strip_suffix(unit) else return false
-  trim_number(number).trim_prefix("+").bytes is ['1'..='9', '.', '0'..='9', '0'..='9', '0'..='9']
+fn may_separate_thousands(lower: Str, measure: Measure) -> Bool {
+  claim every thousandths in 1000..=9999 {
+    every sign in ["", "+"] {
+      every gap in ["", " "] {
+        if lower.bytes
+            == sign.bytes
+              + fixed_point_text(thousandths, 3)
+              + gap.bytes
+              + measure.large.bytes.lower_ascii() {
+          result
+        }
+      }
+    }
+  }
+
+  some((number, true)) = cut_unit(lower, measure) else return false
+  number.trim_prefix("+").bytes is ['1'..='9', '.', '0'..='9', '0'..='9', '0'..='9']
 }
 
-fn parse_grams(written: Str) -> Int? {
-  claim every grams: Grams {
-    if written == "{grams} g" { result == grams }
+// Returns the number before the unit, and whether that's the large one. Of a measure's two units,
+// one ends in the other, so the longer is tried first.
+fn cut_unit(lower: Str, measure: Measure) -> (Str, Bool)? {
+  match measure {
+    :weight if lower.strip_suffix("kg") is some(number) => (trim_number(number), true)
+    :weight => (trim_number(try lower.strip_suffix("g")), false)
+    :volume if lower.strip_suffix("ml") is some(number) => (trim_number(number), false)
+    :volume => (trim_number(try lower.strip_suffix("l")), true)
   }
-
-  claim every grams: Grams {
-    if written.bytes == fixed_point_text(grams, 3) + " kg".bytes { result == grams }
-  }
-
-  if written.strip_suffix("kg") is some(kilograms) {
-    return decimal.read(trim_number(kilograms), 3)
-  }
-
-  // This refuses 184.000 g, which is how much of Europe writes 184000 g.
-  decimal.read_entered(trim_number(try written.strip_suffix("g")), 0)
-}
-
-fn parse_millilitres(written: Str) -> Int? {
-  claim every millilitres: Millilitres {
-    if written == "{millilitres} ml" { result == millilitres }
-  }
-
-  claim every millilitres: Millilitres {
-    if written.bytes == fixed_point_text(millilitres, 3) + " l".bytes { result == millilitres }
-  }
-
-  if written.strip_suffix("ml") is some(millilitres) {
-    return decimal.read_entered(trim_number(millilitres), 0)
-  }
-
-  decimal.read(trim_number(try written.strip_suffix("l")), 3)
 }
 
 // `unicode.trim` would drop the usual space before a unit too, but proofs follow this more easily.
@@ -200,7 +213,7 @@ pub fn read_test(cell: Str) -> PartsPerMillion {
 pub fn read_rate(cell: Str) -> PartsPerMillion {
   claim succeeds == (read_test(cell) returns _)
   claim if succeeds { result == read_test(cell) }
-  claim if ends_in_unit(cell) { fails }
+  claim if ends_in_weight_unit(cell) { fails }
 
   read_test(cell) catch e {
     match e {

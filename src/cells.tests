@@ -22,7 +22,7 @@ test "a weight of a few kilos can be written in any other way" {
   cell = each("1.25 kg", "1.2500 kg", "01.250 kg", "1.250e0 kg", "1250 g", "125e-2 kg")
   expect read_weight(cell) == 1250
   expect read_weight("1.5e1 kg") == 15_000  // It's as long as 1.250, with its point in that place.
-  expect read_weight("-1.250 kg") fails :impossible_weight(_)
+  expect read_weight("-1.250 kg") fails :impossible_count(:weight, _)
   expect read_weight("1.250 g") fails :unreadable_weight(_)
 }
 
@@ -34,7 +34,7 @@ test "a weight is never guessed or rounded" {
   expect read_weight(" ") fails :missing_weight
   cell = each("412", "kg", "412 lb", "5 mg", "1,250 kg", "1 250 kg", "0.0005 kg", "184.000 g")
   expect read_weight(cell) fails :unreadable_weight(_)
-  expect read_weight(each("-1 g", "9000000000.001 kg")) fails :impossible_weight(_)
+  expect read_weight(each("-1 g", "9000000000.001 kg")) fails :impossible_count(:weight, _)
 }
 
 test "extra zeros and exponents are read, since they change nothing" {
@@ -54,19 +54,18 @@ test "a volume is never guessed or rounded" {
   cell =
     each("5", "L", "ml", "75 cl", "1 gal", "5 litres", "5 m l", "5 kg L", "0.0005 L", "750.0 ml")
   expect read_taking(cell) fails :unreadable_taking(_)
-  expect read_taking(
-    each("-1 ml", "9000000000.001 L", "9000000000001 ml")
-  ) fails :impossible_volume(_)
-  expect read_taking(each("1.250 L", "+1.250l")) fails :ambiguous_volume(_, 1250)
+  expect read_taking(each("-1 ml", "9000000000.001 L", "9000000000001 ml")) fails :impossible_count(
+    :volume, _,
+  )
+  expect read_taking(each("1.250 L", "+1.250l")) fails :ambiguous_count(:volume, _, 1250)
 }
 
 // Returns what's read, or the kind of mistake, with no regard to whether it's a weight or a volume.
 fn verdict_on(cell: Str) -> Text {
   oil = read_taking(cell) catch e {
     return match e {
-      :ambiguous_weight(_, figure) => "{figure} or a thousand times that"
-      :ambiguous_volume(_, figure) => "{figure} or a thousand times that"
-      :impossible_weight(_) | :impossible_volume(_) => "impossible"
+      :ambiguous_count(_, _, figure) => "{figure} or a thousand times that"
+      :impossible_count(_, _) => "impossible"
       else => "unreadable"
     }
   }

@@ -116,7 +116,7 @@ fn subject_of(name: Str, row: [Text]) -> Subject {
   if name == "tank" { return :tank }
 
   second = row.get(1) else ""
-  if cells.ends_in_unit(second) {
+  if cells.ends_in_weight_unit(second) {
     return if name == "mill toll" and row.size == 2 { :mill_toll } else { :delivery(name) }
   }
 
@@ -218,7 +218,7 @@ fn read_line(line: Str) -> Line {
 
   // A line with a weight in its second cell is never taken for a toll or a taking.
   claim if result is :term(_) {
-    split_line(line) returns :cells(row) and row.size >= 2 and not cells.ends_in_unit(row[1])
+    split_line(line) returns :cells(row) and row.size >= 2 and not cells.ends_in_weight_unit(row[1])
   }
 
   var subject_found: Subject? = none
