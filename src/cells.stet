@@ -12,6 +12,12 @@ pub table Measure | small: Str | large: Str {
 // A number of grams or of millilitres, which have the same range.
 pub type Count = Int where 0 <= it <= pressing.max_grams
 
+// Test results and rates are written alike too.
+pub table Percentage | noun: Str     | example: Str {
+  test_result        | "test result" | "18.25%"
+  rate               | "rate"        | "12.5%"
+}
+
 // The cases that hold a Text hold the cell as it was written.
 pub type Mistake =
   | missing_weight
@@ -19,12 +25,9 @@ pub type Mistake =
   | unreadable_taking(Text)
   | ambiguous_count(Measure, Text, Count)
   | impossible_count(Measure, Text)
-  | missing_test
-  | unreadable_test(Text)
-  | impossible_test(Text)
-  | missing_rate
-  | unreadable_rate(Text)
-  | impossible_rate(Text)
+  | missing_percentage(Percentage)
+  | unreadable_percentage(Percentage, Text)
+  | impossible_percentage(Percentage, Text)
 
 pub fn Mistake.message(self) -> Text {
   match self {
@@ -38,14 +41,12 @@ pub fn Mistake.message(self) -> Text {
         + "write {count} {measure.large} or {count} {measure.small}"
     :impossible_count(measure, cell) => "the {measure.name} \"{cell}\" is impossible: "
       + "it must be from 0 to {pressing.max_grams / 1000} {measure.large}"
-    :missing_test => "the test result is missing"
-    :unreadable_test(cell) =>
-      "can't read the test result \"{cell}\": write it as in 18.25%, with up to 4 decimals"
-    :impossible_test(cell) => "the test result \"{cell}\" is impossible: it must be from 0% to 100%"
-    :missing_rate => "the toll's rate is missing"
-    :unreadable_rate(cell) =>
-      "can't read the rate \"{cell}\": write it as in 12.5%, with up to 4 decimals"
-    :impossible_rate(cell) => "the rate \"{cell}\" is impossible: it must be from 0% to 100%"
+    :missing_percentage(:test_result) => "the test result is missing"
+    :missing_percentage(:rate) => "the toll's rate is missing"
+    :unreadable_percentage(kind, cell) =>
+      "can't read the {kind.noun} \"{cell}\": write it as in {kind.example}, with up to 4 decimals"
+    :impossible_percentage(kind, cell) =>
+      "the {kind.noun} \"{cell}\" is impossible: it must be from 0% to 100%"
   }
 }
 
@@ -193,7 +194,6 @@ fn trim_number(text: Str) -> Str {
   unicode.trim(text.trim_suffix(" "))
 }
 
-// The % is required, since a spreadsheet may save 18% as 0.18.
 pub fn read_test(cell: Str) -> PartsPerMillion {
   // A percentage that's written in full is read exactly, or refused if it's impossible.
   claim every parts: Int {
@@ -202,11 +202,7 @@ pub fn read_test(cell: Str) -> PartsPerMillion {
     }
   }
 
-  written = unicode.trim(cell)
-  if written.is_empty() { fail Mistake.missing_test }
-  percent = written.strip_suffix("%") else fail Mistake.unreadable_test(written)
-  parts = decimal.read(unicode.trim(percent), 4) else fail Mistake.unreadable_test(written)
-  PartsPerMillion.of(parts) else fail Mistake.impossible_test(written)
+  read_percentage(cell, :test_result)
 }
 
 // A rate is written just like a test result.
@@ -215,11 +211,16 @@ pub fn read_rate(cell: Str) -> PartsPerMillion {
   claim if succeeds { result == read_test(cell) }
   claim if ends_in_weight_unit(cell) { fails }
 
-  read_test(cell) catch e {
-    match e {
-      :missing_test => fail Mistake.missing_rate
-      :impossible_test(written) => fail Mistake.impossible_rate(written)
-      else => fail Mistake.unreadable_rate(unicode.trim(cell))
-    }
-  }
+  read_percentage(cell, :rate)
+}
+
+// The % is required, since a spreadsheet may save 18% as 0.18.
+fn read_percentage(cell: Str, kind: Percentage) -> PartsPerMillion {
+  written = unicode.trim(cell)
+  if written.is_empty() { fail Mistake.missing_percentage(kind) }
+
+  number = written.strip_suffix("%") else fail Mistake.unreadable_percentage(kind, written)
+  parts =
+    decimal.read(unicode.trim(number), 4) else fail Mistake.unreadable_percentage(kind, written)
+  PartsPerMillion.of(parts) else fail Mistake.impossible_percentage(kind, written)
 }

@@ -98,18 +98,21 @@ test "a test result runs from 0% to 100%" {
   expect read_test("0%") == 0
   expect read_test(" 18.25 % ") == 182_500
   expect read_test("100%") == 1_000_000
-  expect read_test(each("-0.0001%", "100.0001%", "182%")) fails :impossible_test(_)
+  impossible = each("-0.0001%", "100.0001%", "182%")
+  expect read_test(impossible) fails :impossible_percentage(:test_result, _)
 }
 
 test "a test result is never guessed or rounded" {
-  expect read_test("") fails :missing_test
-  expect read_test(each("%", "n/a", "NaN%", "0.18", "18,2%", "18.33333%")) fails :unreadable_test(_)
+  expect read_test("") fails :missing_percentage(:test_result)
+  cell = each("%", "n/a", "NaN%", "0.18", "18,2%", "18.33333%")
+  expect read_test(cell) fails :unreadable_percentage(:test_result, _)
 }
 
 test "a rate is read like a test result, and its mistakes are its own" {
   expect read_rate("0%") == 0 and read_rate(" 12.5 % ") == 125_000
   expect read_rate("100%") == 1_000_000
-  expect read_rate(" ") fails :missing_rate
-  expect read_rate(each("10", "0.1", "5 kg", "1/8", "8.33333%")) fails :unreadable_rate(_)
-  expect read_rate(each("-0.0001%", "100.0001%")) fails :impossible_rate(_)
+  expect read_rate(" ") fails :missing_percentage(:rate)
+  unreadable = each("10", "0.1", "5 kg", "1/8", "8.33333%")
+  expect read_rate(unreadable) fails :unreadable_percentage(:rate, _)
+  expect read_rate(each("-0.0001%", "100.0001%")) fails :impossible_percentage(:rate, _)
 }
