@@ -1,18 +1,8 @@
-// Reads a pressing file. Each line makes sense by itself, so the lines can be in any order.
-//
-//     # A comment
-//     tank, 184.35 kg
-//     Maria Rossi, 412.5 kg, 18.2%
-//     mill toll, 10%
-//     Maria Rossi, toll, 5%
-//     Maria Rossi, took, 4.58 kg
-//     Maria Rossi, took, 5 L
-import csv
+// Reads a whole pressing file, and checks that its lines fit together, whatever their order.
 import decimal
-import unicode
 import ./cells
-import ./names
 import ./pressing { Delivery, Grams, PartsPerMillion }
+import ./pressing_line { Line, Subject, key_of, read_line, split_line }
 import ./settlement { Term }
 
 pub data Pressing {
@@ -43,207 +33,6 @@ pub fn Warning.message(self) -> Text {
 // Everything that's wrong with a file, so that the operator can mend it in one go.
 pub data Unreadable { problems: List<Text> }
 
-type LayoutMistake =
-  | no_commas
-  | bad_quotes
-  | hash_before_name
-  | break_in_line
-  | extra_tank_cells
-  | extra_delivery_cells
-  | extra_mill_toll_cells
-  | extra_toll_cells
-  | extra_taking_cells
-
-table explain(mistake: LayoutMistake) -> Str {
-  :no_commas             => "expected cells with commas between them, as in: Maria Rossi, 412.5 kg, 18.2%"
-  :bad_quotes            => "a quote is out of place: put quotes around a whole name, or none"
-  :hash_before_name      => "a comment needs a space after its #, and a name can't begin with #"
-  :break_in_line         => "this line has an unusual line break in it: retype that with Enter"
-  :extra_tank_cells      => "the tank's line takes one weight, as in: tank, 184.35 kg"
-  :extra_delivery_cells  =>
-    "too many commas: write decimals with a point, and put quotes around a name that has a comma"
-  :extra_mill_toll_cells => "the mill's toll takes one rate, as in: mill toll, 12.5%"
-  :extra_toll_cells      => "a grower's toll takes one rate, as in: Luca Bianchi, toll, 7.5%"
-  :extra_taking_cells    => "a taking has one weight or volume, as in: Maria Rossi, took, 4.58 kg or 2.5 L"
-}
-
-// Some editors start a new line at these, and others don't, so there's no telling whether what
-// follows one was meant as a line of its own.
-fn is_unusual_line_break(c: Char) -> Bool {
-  c is '\u{b}' | '\u{c}' | '\u{85}' | '\u{2028}' | '\u{2029}'
-}
-
-// This drops a byte order mark too, which sorting or joining files can leave on any line.
-fn trim_margins(text: Str) -> Str {
-  unicode.trim_where(text, c => c.is_space() or unicode.is_default_ignorable(c))
-}
-
-// Returns what follows the #, if `written` is a # alone or begins with one and a space.
-fn comment_in(written: Str) -> Str? {
-  if unicode.words(written).first() == "#" { written.trim_prefix("#") } else { none }
-}
-
-// A comment holds what follows its #. A blank line has no cells.
-type Row = comment(Text) | cells(List<Text>)
-
-fn split_line(line: Str) -> Row {
-  written = trim_margins(line)
-  if written.chars.any(c => is_unusual_line_break(c)) { fail LayoutMistake.break_in_line }
-  if comment_in(written) is some(text) { return :comment(text) }
-
-  strict = csv.repair(written, ',', csv.Leniency { quotes: :allow_bare, trim_around_quotes: true })
-  var rows = csv.rows(strict, ',') catch _ { fail LayoutMistake.bad_quotes }
-  var row = rows.pop() else return :cells([])
-
-  // A spreadsheet pads its short rows with empty cells.
-  while row.last() is some(cell) and unicode.trim(cell).is_empty() { _ = row.pop() }
-
-  // It saves a comment as a row too, in quotes if there's a comma in it.
-  if row is [cell] and comment_in(trim_margins(cell)) is some(text) { return :comment(text) }
-  :cells(row)
-}
-
-// What a line sets out to give, whether or not its figures can be read. A Text is a name's key.
-type Subject = tank | delivery(Text) | mill_toll | toll(Text) | taking(Text)
-
-fn key_of(cell: Str) -> Text? {
-  name = names.read_name(cell) catch _ { return none }
-  name.key
-}
-
-// Every weight ends in its unit, so a grower who's called Mill Toll can still deliver.
-fn subject_of(name: Str, row: [Text]) -> Subject {
-  if name == "tank" { return :tank }
-
-  second = row.get(1) else ""
-  if cells.ends_in_weight_unit(second) {
-    return if name == "mill toll" and row.size == 2 { :mill_toll } else { :delivery(name) }
-  }
-
-  word = key_of(second)
-  if word == "toll" { return :toll(name) }
-  if word == "took" { return :taking(name) }
-  if name == "mill toll" { :mill_toll } else { :delivery(name) }
-}
-
-// What a line says, taken by itself. A bad one holds what's wrong with it, and its subject if
-// that much could be read.
-type Line =
-  | blank
-  | comment(Text)
-  | delivery(Delivery)
-  | tank(Grams)
-  | term(Term)
-  | bad(Subject?, Text)
-
-// A cell that's left off the end of a row is read as an empty one, and so is reported as missing.
-fn read_figures(subject: Subject, take name: names.Name, row: [Text]) -> Line {
-  (second, third) = (row.get(1) else "", row.get(2) else "")
-  match subject {
-    :tank => {
-      if row.size > 2 { fail LayoutMistake.extra_tank_cells }
-      :tank(cells.read_weight(second))
-    }
-    :delivery(_) => {
-      if row.size > 3 { fail LayoutMistake.extra_delivery_cells }
-      fruit = cells.read_weight(second)
-      oil = cells.read_test(third)
-      :delivery(Delivery { grower: name.key, spelling: name.spelling, fruit, oil })
-    }
-    :mill_toll => {
-      if row.size > 2 { fail LayoutMistake.extra_mill_toll_cells }
-      :term(:mill_toll(cells.read_rate(second)))
-    }
-    :toll(grower) => {
-      if row.size > 3 { fail LayoutMistake.extra_toll_cells }
-      :term(:toll(grower, cells.read_rate(third)))
-    }
-    :taking(grower) => {
-      if row.size > 3 { fail LayoutMistake.extra_taking_cells }
-      :term(:taking(grower, cells.read_taking(third)))
-    }
-  }
-}
-
-fn read_line(line: Str) -> Line {
-  // Only a comment or a line with no cells is passed over, and a comment's text is kept.
-  claim (result is :blank) == (split_line(line) returns :cells(row) and row.is_empty())
-  claim (result is :comment(_)) == (split_line(line) returns :comment(_))
-  claim if result is :comment(text) { split_line(line) == :comment(text) }
-
-  // Each figure comes from its own cell, and no cell is made up or left unread.
-  claim if result is :tank(grams) {
-    split_line(line) returns :cells(row)
-      and row.size == 2
-      and names.read_name(row[0]).key == "tank"
-      and grams == cells.read_weight(row[1])
-  }
-
-  claim if result is :delivery(delivery) {
-    split_line(line) returns :cells(row)
-      and row.size == 3
-      and delivery.grower == names.read_name(row[0]).key
-      and delivery.spelling == names.read_name(row[0]).spelling
-      and delivery.fruit == cells.read_weight(row[1])
-      and delivery.oil == cells.read_test(row[2])
-  }
-
-  claim if result is :term(term) {
-    split_line(line) returns :cells(row) and match term {
-      :mill_toll(rate) => row.size == 2
-        and names.read_name(row[0]).key == "mill toll"
-        and rate == cells.read_rate(row[1])
-      :toll(grower, rate) => row.size == 3
-        and grower == names.read_name(row[0]).key
-        and names.read_name(row[1]).key == "toll"
-        and rate == cells.read_rate(row[2])
-      :taking(grower, oil) => row.size == 3
-        and grower == names.read_name(row[0]).key
-        and names.read_name(row[1]).key == "took"
-        and oil == cells.read_taking(row[2])
-    }
-  }
-
-  // A name, a weight and a test result are a delivery, even if the name is Mill Toll.
-  claim if line.has(',')
-      and split_line(line) returns :cells(row)
-      and row.size == 3
-      and names.read_name(row[0]) returns name
-      and name.key != "tank"
-      and not name.key.starts_with("#")
-      and cells.read_weight(row[1]) returns _
-      and cells.read_test(row[2]) returns _ {
-    result is :delivery(_)
-  }
-
-  // A line with a weight in its second cell is never taken for a toll or a taking.
-  claim if result is :term(_) {
-    split_line(line) returns :cells(row) and row.size >= 2 and not cells.ends_in_weight_unit(row[1])
-  }
-
-  var subject_found: Subject? = none
-  {
-    row = match split_line(line) {
-      :comment(text) => return :comment(text)
-      :cells(found) => found
-    }
-
-    name = names.read_name(row.first() else return :blank)
-    if name.key.starts_with("#") { fail LayoutMistake.hash_before_name }
-    if not line.has(',') { fail LayoutMistake.no_commas }
-
-    subject = subject_of(name.key, row)
-    subject_found = subject
-    read_figures(subject, name, row)
-  } catch e {
-    match e {
-      LayoutMistake(mistake) => :bad(subject_found, explain(mistake))
-      names.Mistake(mistake) => :bad(subject_found, mistake.message)
-      cells.Mistake(mistake) => :bad(subject_found, mistake.message())
-    }
-  }
-}
-
 // All that stands between one line ending and the next, with nothing dropped.
 spec fn written_lines(text: Str) -> [Str] {
   text.replace("\r\n", "\n").replace("\r", "\n").split_text("\n")
@@ -258,8 +47,8 @@ fn read_lines(text: Str) -> List<Line> {
 }
 
 // Returns the line's subject, if a file may have only one line about it.
-fn Line.sole_subject(self) -> Subject? {
-  match self {
+fn sole_subject(line: Line) -> Subject? {
+  match line {
     :tank(_) | :bad(some(:tank), _) => :tank
     :term(:mill_toll(_)) | :bad(some(:mill_toll), _) => :mill_toll
     :term(:toll(grower, _)) | :bad(some(:toll(grower)), _) => :toll(grower)
@@ -319,7 +108,7 @@ fn find_problems(lines: [Line]) -> List<Text> {
 
     invariant problems.is_empty() == has_no_problems(lines[..at], strangers)
 
-    if line.sole_subject() is some(subject) {
+    if sole_subject(line) is some(subject) {
       if first_lines.get(subject) is some(first) {
         what = if subject is :tank { "the tank" } else { "this toll" }
         problems.push("line {at + 1}: {what} was already given on line {first}")
@@ -344,7 +133,7 @@ fn find_problems(lines: [Line]) -> List<Text> {
 }
 
 spec fn lines_about(subject: Subject, lines: [Line]) -> Int {
-  lines.count(line => line.sole_subject() == subject)
+  lines.count(line => sole_subject(line) == subject)
 }
 
 spec fn has_no_problems(lines: [Line], strangers: Set<Text>) -> Bool {
@@ -377,17 +166,17 @@ proof fn complete_without_problems(lines: [Line], strangers: Set<Text>) {
 
 const names_of_totals: List<Text> = ["total", "totals", "totale", "subtotal", "grand total", "sum"]
 
-fn Line.doubt(self) -> Doubt? {
+fn doubt_line(line: Line) -> Doubt? {
   claim (result is some(:row_of_totals))
-    == (self is :delivery(delivery) and names_of_totals.has(delivery.grower))
+    == (line is :delivery(delivery) and names_of_totals.has(delivery.grower))
   claim (result is some(:unlikely_test(_)))
-    == (self is :delivery(delivery)
+    == (line is :delivery(delivery)
       and not names_of_totals.has(delivery.grower)
       and (delivery.oil < 5 * 10_000 or delivery.oil > 40 * 10_000))
   claim (result is some(:delivery_in_comment))
-    == (self is :comment(text) and read_line(text) is :delivery(_))
+    == (line is :comment(text) and read_line(text) is :delivery(_))
 
-  match self {
+  match line {
     :delivery(delivery) if names_of_totals.has(delivery.grower) => :row_of_totals
     :delivery(delivery) if delivery.oil is not 50_000..=400_000 => :unlikely_test(delivery.oil)
     :comment(text) if read_line(text) is :delivery(_) => :delivery_in_comment
@@ -400,18 +189,18 @@ fn find_warnings(lines: [Line]) -> List<Warning> {
   claim result.strictly_sorted((a, b) => a.line_number < b.line_number)
   claim every warning in result {
     1 <= warning.line_number <= lines.size
-      and lines[warning.line_number - 1].doubt() == warning.doubt
+      and doubt_line(lines[warning.line_number - 1]) == warning.doubt
   }
 
   claim every at in 0..lines.size {
-    if lines[at].doubt() is not none {
+    if doubt_line(lines[at]) is not none {
       any warning in result { warning.line_number == at + 1 }
     }
   }
 
   var warnings = List<Warning>()
   for at, line in lines {
-    if line.doubt() is some(doubt) { warnings.push(Warning { line_number: at + 1, doubt }) }
+    if doubt_line(line) is some(doubt) { warnings.push(Warning { line_number: at + 1, doubt }) }
   }
 
   warnings

@@ -1,4 +1,5 @@
 import ./drawn_files { File, SettledFile }
+import ./pressing_line { explain }
 
 const unusual_breaks: List<Text> = ["\u{b}", "\u{c}", "\u{85}", "\u{2028}", "\u{2029}"]
 
