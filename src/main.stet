@@ -8,6 +8,7 @@ import ./pressing
 import ./pressing_file
 import ./settlement
 import ./statement
+import ./warnings
 
 // Divides the oil from a shared pressing by tested oil content, and prints a statement.
 //
@@ -54,15 +55,9 @@ fn refuse(problems: [Text]) -> Exit {
   :bad_pressing
 }
 
-table describe(doubt: pressing.TankDoubt) -> Str {
-  :outweighs_fruit => "the oil weighs more than all the fruit"
-  :far_from_claims => "the tank is far from the oil that the tests found"
-}
-
 fn warn(file: pressing_file.Pressing) {
-  for warning in file.warnings { report("warning: {warning.message()}") }
-  if pressing.doubt_tank(file.tank, file.deliveries) is some(doubt) {
-    report("warning: {describe(doubt)}, so check the weights and their units")
+  for warning in warnings.list(file.doubtful_lines, file.tank, file.deliveries) {
+    report("warning: {warning.message()}")
   }
 }
 

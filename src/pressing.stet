@@ -27,8 +27,14 @@ pub fn Quantity.milligrams(self) -> Int {
   }
 }
 
-// A tested oil content. 18.25% is 182,500 parts per million.
-pub type PartsPerMillion = Int where 0 <= it <= 1_000_000
+// A tested oil content or a toll's rate. 18.25% is 182,500 parts per million.
+pub type PartsPerMillion = Int where 0 <= it <= hundred_percent
+
+pub const one_percent = 10_000
+pub const hundred_percent = 100 * one_percent
+
+// Grams of fruit times parts per million of oil are micrograms, which is the unit of every claim.
+pub const micrograms_per_gram = 1_000_000
 
 // Deliveries with the same `grower` are combined. `spelling` is the name as this line has it.
 pub data Delivery { grower: Text, spelling: Text, fruit: Grams, oil: PartsPerMillion }
@@ -72,25 +78,6 @@ pub spec fn all_claims(deliveries: [Delivery]) -> Int {
 
 pub spec fn has_delivered(grower: Text, deliveries: [Delivery]) -> Bool {
   any delivery in deliveries { delivery.grower == grower }
-}
-
-// Why a tank's weight may well be a slip.
-pub type TankDoubt = outweighs_fruit | far_from_claims
-
-pub fn doubt_tank(tank: Grams, deliveries: [Delivery]) -> TankDoubt? {
-  claim (result is some(:outweighs_fruit)) == (tank > deliveries.sum(delivery => delivery.fruit))
-
-  // A tank passes in silence exactly when the fruit could hold it, and it's from half the claims
-  // to one and a half times them.
-  claim (result is none)
-    == (tank <= deliveries.sum(delivery => delivery.fruit)
-      and all_claims(deliveries) <= 2 * tank * 1_000_000 <= 3 * all_claims(deliveries))
-
-  if tank > deliveries.sum(delivery => Int(delivery.fruit)) { return :outweighs_fruit }
-
-  claimed = deliveries.sum(delivery => i128(delivery.claimed()))
-  micrograms = i128(tank) * 1_000_000
-  if 2 * micrograms < claimed or 2 * micrograms > 3 * claimed { :far_from_claims } else { none }
 }
 
 // Returns one claim for each grower. They're in order of name, so that nothing after this can
@@ -173,9 +160,9 @@ pub fn divide(tank: Grams, deliveries: [Delivery]) -> Division {
   // A gram of fruit claims at most a million micrograms, so the limit on fruit bounds the claims.
   proof sum_scaled(
     deliveries,
-    1_000_000,
+    micrograms_per_gram,
     delivery => delivery.fruit,
-    delivery => 1_000_000 * delivery.fruit,
+    delivery => micrograms_per_gram * delivery.fruit,
   )
   claims = combine(deliveries)
   total = claims.sum(basis => basis.amount)

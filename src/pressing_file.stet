@@ -1,33 +1,15 @@
 // Reads a whole pressing file, and checks that its lines fit together, whatever their order.
-import decimal
 import ./cells
-import ./pressing { Delivery, Grams, PartsPerMillion }
+import ./pressing { Delivery, Grams }
 import ./pressing_line { Line, Subject, key_of, read_line, split_line }
 import ./settlement { Term }
+import ./warnings { DoubtfulLine }
 
 pub data Pressing {
   tank: Grams,
   deliveries: List<Delivery>,
   terms: List<Term>,
-  warnings: List<Warning>,
-}
-
-// A line that's allowed, but may well be a slip.
-pub data Warning { line_number: Int, doubt: Doubt }
-pub type Doubt = row_of_totals | unlikely_test(PartsPerMillion) | delivery_in_comment
-
-pub fn Warning.message(self) -> Text {
-  advice = match @doubt {
-    :row_of_totals => "this name reads like a row of totals, so check that it's a grower"
-    :unlikely_test(oil) => {
-      percent = decimal.text(oil, 4).without_trailing_zeros()
-      "the test result {percent}% is unlikely, so check its digits: most are from 5% to 40%"
-    }
-    :delivery_in_comment =>
-      "this comment reads like a delivery, so check that it's meant to get no oil"
-  }
-
-  "line {@line_number}: {advice}"
+  doubtful_lines: List<DoubtfulLine>,
 }
 
 // Everything that's wrong with a file, so that the operator can mend it in one go.
@@ -164,48 +146,6 @@ proof fn complete_without_problems(lines: [Line], strangers: Set<Text>) {
   }
 }
 
-const names_of_totals: List<Text> = ["total", "totals", "totale", "subtotal", "grand total", "sum"]
-
-fn doubt_line(line: Line) -> Doubt? {
-  claim (result is some(:row_of_totals))
-    == (line is :delivery(delivery) and names_of_totals.has(delivery.grower))
-  claim (result is some(:unlikely_test(_)))
-    == (line is :delivery(delivery)
-      and not names_of_totals.has(delivery.grower)
-      and (delivery.oil < 5 * 10_000 or delivery.oil > 40 * 10_000))
-  claim (result is some(:delivery_in_comment))
-    == (line is :comment(text) and read_line(text) is :delivery(_))
-
-  match line {
-    :delivery(delivery) if names_of_totals.has(delivery.grower) => :row_of_totals
-    :delivery(delivery) if delivery.oil is not 50_000..=400_000 => :unlikely_test(delivery.oil)
-    :comment(text) if read_line(text) is :delivery(_) => :delivery_in_comment
-    else => none
-  }
-}
-
-fn find_warnings(lines: [Line]) -> List<Warning> {
-  // Each doubtful line gets one warning, with its own number and in order, and no other gets any.
-  claim result.strictly_sorted((a, b) => a.line_number < b.line_number)
-  claim every warning in result {
-    1 <= warning.line_number <= lines.size
-      and doubt_line(lines[warning.line_number - 1]) == warning.doubt
-  }
-
-  claim every at in 0..lines.size {
-    if doubt_line(lines[at]) is not none {
-      any warning in result { warning.line_number == at + 1 }
-    }
-  }
-
-  var warnings = List<Warning>()
-  for at, line in lines {
-    if doubt_line(line) is some(doubt) { warnings.push(Warning { line_number: at + 1, doubt }) }
-  }
-
-  warnings
-}
-
 // There's exactly one tank, no toll is given twice, no line is bad, and whoever has a toll or a
 // taking has a delivery.
 spec fn is_complete(lines: [Line]) -> Bool {
@@ -237,7 +177,9 @@ pub fn parse(text: Str) -> Pressing {
   claim if succeeds { result.deliveries == deliveries_in(read_lines(text)) }
   claim if succeeds { result.terms == terms_in(read_lines(text)) }
   claim if succeeds { read_lines(text).has(:tank(result.tank)) }
-  claim if succeeds { result.warnings == find_warnings(read_lines(text)) }
+  claim if succeeds {
+    result.doubtful_lines == warnings.find_doubtful(read_lines(text))
+  }
 
   // No toll has two rates, and whoever has a toll or a taking has a delivery.
   claim if succeeds { settlement.rates_agree(result.terms) }
@@ -253,7 +195,7 @@ pub fn parse(text: Str) -> Pressing {
   problems = find_problems(lines)
   if not problems.is_empty() { fail Unreadable { problems } }
 
-  warnings = find_warnings(lines)
+  doubtful_lines = warnings.find_doubtful(lines)
   spec all = lines
   proof terms_have_deliveries(all)
   proof tolls_are_given_once(all)
@@ -269,7 +211,7 @@ pub fn parse(text: Str) -> Pressing {
     }
   }
 
-  Pressing { tank, deliveries, terms, warnings }
+  Pressing { tank, deliveries, terms, doubtful_lines }
 }
 
 // A file is never accepted if a tank, a delivery or a taking in it has a weight like 1.250 kg,

@@ -17,13 +17,14 @@ test "a file has a tank and deliveries, in any order" {
     "\u{feff}tank,70 kg,\r\n,,\r\n\"Maria\",412.5 kg,18.2%\r\n",
     "tank, 70 kg\n# An old Mac's line ending\rMaria, 412.5 kg, 18.2%",
   )
-  expect parse(text) == Pressing { tank: 70_000, deliveries: [maria], terms: [], warnings: [] }
+  expect parse(text)
+    == Pressing { tank: 70_000, deliveries: [maria], terms: [], doubtful_lines: [] }
 }
 
 test "a comment with a quote inside it can still read like a delivery, as a name may have one" {
   text = "Maria, 412.5 kg, 18.2%\n\n# Luca's \"late, 5 kg, 9%\n#\nTank, 70000 g"
-  warnings = [Warning { line_number: 3, doubt: :delivery_in_comment }]
-  expect parse(text) == Pressing { tank: 70_000, deliveries: [maria], terms: [], warnings }
+  doubtful_lines = [DoubtfulLine { line_number: 3, doubt: :delivery_in_comment }]
+  expect parse(text) == Pressing { tank: 70_000, deliveries: [maria], terms: [], doubtful_lines }
 }
 
 test "a name in quotes may have a comma" {
@@ -163,7 +164,7 @@ test "the tank and the fruit can't be volumes" {
 
 test "a comment with a volume in it is skipped without a warning" {
   read = parse("tank, 1 g\n# Ana, took, 5 L\n# Ana, 5 L, 9%")
-  expect read.terms.is_empty() and read.warnings.is_empty()
+  expect read.terms.is_empty() and read.doubtful_lines.is_empty()
 }
 
 test "a bad delivery isn't reported again at its grower's taking, but a struck-out one is" {
@@ -175,7 +176,7 @@ test "a bad delivery isn't reported again at its grower's taking, but a struck-o
 
 test "a toll or a taking that's struck out is skipped without a warning" {
   read = parse("tank, 1 g\nAna, 5 kg, 9%\n# mill toll, 9%\n# Ana, toll, 9%\n# Ana, took, 1 g")
-  expect read.terms.is_empty() and read.warnings.is_empty()
+  expect read.terms.is_empty() and read.doubtful_lines.is_empty()
 }
 
 test "a decimal comma is never misread" {
@@ -255,5 +256,5 @@ test "a file that's accepted means the same to an editor that breaks more lines"
   expect problems_in(as_shown) == []
   shown = parse(as_shown)
   expect shown.tank == read.tank and shown.deliveries == read.deliveries
-  expect shown.warnings.map(warning => warning.doubt) == read.warnings.map(warning => warning.doubt)
+  expect shown.doubtful_lines.map(line => line.doubt) == read.doubtful_lines.map(line => line.doubt)
 }

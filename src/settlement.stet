@@ -14,7 +14,7 @@ pub fn Account.toll(self) -> Int {
   claim result * 1_000_000 <= @share * @rate < (result + 1) * 1_000_000
   claim 0 <= result <= @share
 
-  @share * @rate / 1_000_000
+  @share * @rate / pressing.hundred_percent
 }
 
 // This is negative if the grower has taken too much.
