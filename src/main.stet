@@ -38,13 +38,6 @@ table Exit       | code: u8 {
   output_is_lost | 3
 }
 
-fn explain(refusal: pressing.Refusal) -> Text {
-  match refusal {
-    :too_much_fruit => "the fruit adds up to more than {pressing.max_grams / 1000} kg"
-    :no_oil_found => "no delivery has any oil in it, so there are no claims to divide by"
-  }
-}
-
 fn report(message: Str) { Log.line("oilshare: {system.unquoted_line(message)}") }
 
 fn refuse(problems: [Text]) -> Exit {
@@ -105,9 +98,9 @@ fn run(options: Options) -> Exit {
 
   text = bytes.utf8() else return refuse(["the file isn't UTF-8 text: save it again as UTF-8"])
   file = pressing_file.parse(text) catch e { return refuse(e.problems) }
-  division = pressing.divide(file.tank, file.deliveries) catch e { return refuse([explain(e)]) }
+  division = pressing.divide(file.tank, file.deliveries) catch e { return refuse([e.message()]) }
   outcome = settlement.settle_if_needed(file.tank, division, file.terms) catch e {
-    return refuse(["the oil taken adds up to {e.taken} g, more than the tank's {e.tank} g"])
+    return refuse([e.message()])
   }
 
   written = statement.write(file.tank, file.deliveries, file.terms, division, outcome)

@@ -44,6 +44,13 @@ pub fn Delivery.claimed(self) -> Int { @fruit * @oil }
 
 pub type Refusal = too_much_fruit | no_oil_found
 
+pub fn Refusal.message(self) -> Text {
+  match self {
+    :too_much_fruit => "the fruit adds up to more than {max_grams / 1000} kg"
+    :no_oil_found => "no delivery has any oil in it, so there are no claims to divide by"
+  }
+}
+
 // `total` is the sum of the shares' claims, which are in micrograms when they come from deliveries.
 // The shares are in the order in which leftover grams were handed out.
 pub type Division { pub readonly total: Int, pub readonly shares: List<Share> }

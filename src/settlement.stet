@@ -122,6 +122,10 @@ fn gather(terms: [Term]) -> Ledger {
 
 pub data Overdrawn { taken: i128, tank: Grams }
 
+pub fn Overdrawn.message(self) -> Text {
+  "the oil taken adds up to {@taken} g, more than the tank's {@tank} g"
+}
+
 // Returns an account for each share, in order of name.
 fn open_accounts(tank: Grams, division: Division, terms: [Term]) -> List<Account> {
   claim fails == (all_taken(division, terms) > tank)
