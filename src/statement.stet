@@ -1,8 +1,8 @@
 // Writes the statement that shows how each share was reached. It has no line numbers, and all of it
 // is sorted, so a shuffled file gives the same statement.
 import decimal
-import unicode
 import ./apportion { Share }
+import ./layout { ColumnFormat, Rows, section }
 import ./pressing { Delivery, Division, Grams }
 import ./settlement { Payout, Settlement, Term }
 
@@ -122,12 +122,9 @@ fn Statement.claims(self) -> Text {
   }
 
   all_fruit = fruit.show(@deliveries.sum(delivery => Int(delivery.fruit)))
-  section("1. Each delivery claims its weight times its tested oil content.", rows, total: [
-    "Total",
-    all_fruit,
-    "",
-    @claim_format.show(@division.total),
-  ])
+  total_row: List<Text> = ["Total", all_fruit, "", @claim_format.show(@division.total)]
+  heading = "1. Each delivery claims its weight times its tested oil content."
+  section(heading, rows, closing: [total_row])
 }
 
 fn Statement.exact_shares(self) -> Text {
@@ -142,11 +139,9 @@ fn Statement.exact_shares(self) -> Text {
   }
 
   total = @claim_format.show(@division.total)
-  section("2. A grower's exact share is {@tank} g x their claims / {total}.", rows, total: [
-    "Total",
-    total,
-    "{@by_name.sum(share => Int(share.rounded_down))}",
-  ])
+  total_row: List<Text> = ["Total", total, "{@by_name.sum(share => Int(share.rounded_down))}"]
+  heading = "2. A grower's exact share is {@tank} g x their claims / {total}."
+  section(heading, rows, closing: [total_row])
 }
 
 fn Statement.leftovers(self) -> Text {
@@ -168,13 +163,15 @@ fn Statement.leftovers(self) -> Text {
   }
 
   heading = "3. That leaves {leftover} g. The largest fractions lost get one gram apiece."
-  section(heading + tie_note(@division), rows, total: ["Total", "", "", "{leftover}"])
+  total_row: List<Text> = ["Total", "", "", "{leftover}"]
+  section(heading + tie_note(@division), rows, closing: [total_row])
 }
 
 fn Statement.final_shares(self, heading: Str) -> Text {
   var rows: Rows = [["Grower", "Share (g)"]]
   for share in @by_name { rows.push([@name_of(share.basis.grower), "{share.grams()}"]) }
-  section(heading, rows, total: ["Total", "{@by_name.sum(share => share.grams())}"])
+  total_row: List<Text> = ["Total", "{@by_name.sum(share => share.grams())}"]
+  section(heading, rows, closing: [total_row])
 }
 
 // Returns a line to add to a heading, or nothing if no taking is a volume.
@@ -199,14 +196,15 @@ fn Statement.dues(self, settled: Settlement, terms: [Term]) -> Text {
   }
 
   heading = "5. The mill's toll, rounded down, and the oil already taken come off each share."
-  section(heading + litre_note(terms), rows, total: [
+  total_row: List<Text> = [
     "Total",
     "{accounts.sum(account => Int(account.share))}",
     "",
     "{accounts.sum(account => account.toll())}",
     "{accounts.sum(account => Int(account.taken))}",
     "{accounts.sum(account => account.due())}",
-  ])
+  ]
+  section(heading + litre_note(terms), rows, closing: [total_row])
 }
 
 fn Statement.what_is_left(self, settled: Settlement) -> Text {
@@ -229,26 +227,26 @@ fn Statement.what_is_left(self, settled: Settlement) -> Text {
   heading = "{opening} doesn't cover what the growers are due.\n"
     + "   A grower's exact part is {settled.left} g x their due / {rationing.total}, "
     + "rounded as in 2 and 3.{tie_note(rationing)}"
-  section(heading, rows, total: [
+  total_row: List<Text> = [
     "Total",
     "{rationing.total}",
     "{rationing.shares.sum(share => Int(share.rounded_down))}",
     "",
     "{apportion.leftover_grams(rationing.shares)}",
-  ])
+  ]
+  section(heading, rows, closing: [total_row])
 }
 
-// The mill's row is below the blank line, since a grower could be called The mill too.
 fn Statement.payouts(self, settled: Settlement) -> Text {
   var rows: Rows = [["Grower", "Pour (g)", "Still owed (g)", "Owes back (g)"]]
   for at, account in settled.accounts {
     rows.push(payout_row(@name_of(account.grower), [settled.payouts[at]]))
   }
 
-  rows.push([])
-  rows.push(payout_row("The mill", [settled.mill]))
-  rows.push(payout_row("Total", settled.payouts + [settled.mill]))
-  "7. Pour from the tank:\n\n{line_up(rows)}"
+  section("7. Pour from the tank:", rows, closing: [
+    payout_row("The mill", [settled.mill]),
+    payout_row("Total", settled.payouts + [settled.mill]),
+  ])
 }
 
 fn payout_row(name: Str, payouts: [Payout]) -> List<Text> {
@@ -258,67 +256,4 @@ fn payout_row(name: Str, payouts: [Payout]) -> List<Text> {
     "{payouts.sum(payout => payout.still_owed())}",
     "{payouts.sum(payout => payout.owes_back())}",
   ]
-}
-
-type Rows = List<List<Text>>
-
-// A blank line sets the total apart, since a grower could be called Total too.
-fn section(heading: Str, take rows: Rows, take total: List<Text>) -> Text {
-  rows.push([])
-  rows.push(total)
-  "{heading}\n\n{line_up(rows)}"
-}
-
-const widest_aligned_name = 60
-
-// A wider name is printed in full, but its row isn't lined up, or every row would be as long.
-fn line_up(take rows: Rows) -> Text {
-  var wide_names = Map<Int, Text>()
-  for at, edit row in rows {
-    if not row.is_empty() and unicode.display_width(row[0]) > widest_aligned_name {
-      wide_names[at] = replace(edit row[0], "")
-    }
-  }
-
-  aligned = unicode.format_table(rows, [:left, :right, :right, :right, :right, :right])
-  var text = ""
-  for at, line in aligned.lines() {
-    if wide_names.get(at) is some(name) {
-      text.add("{marked(name)}  {line.trim_start()}\n")
-    } else {
-      // The marks go on last, since `format_table` drops them.
-      name = rows[at].first() else ""
-      figures = line.strip_prefix(name) else panic("a row begins with its name")
-      text.add("{marked(name)}{figures}\n")
-    }
-  }
-
-  text
-}
-
-// Without a left-to-right mark on each side, an Arabic or Hebrew name would turn its row around.
-fn marked(name: Str) -> Text {
-  if name.chars.any(c => is_right_to_left(c)) { "\u{200e}{name}\u{200e}" } else { name }
-}
-
-fn is_right_to_left(c: Char) -> Bool {
-  c is '\u{590}'..='\u{8ff}' | '\u{fb1d}'..='\u{fdff}' | '\u{fe70}'..='\u{fefc}'
-}
-
-// Shows a column of counts as decimals that line up, without zeros that all of them end in.
-type ColumnFormat { divisor: Int, places: decimal.Places }
-
-fn ColumnFormat.fitting(counts: [Int], places: decimal.Places) -> ColumnFormat {
-  var format = ColumnFormat { divisor: 1, places }
-  while format.places > 0 and counts.all(count => count % (format.divisor * 10) == 0) {
-    format = ColumnFormat { divisor: format.divisor * 10, places: format.places - 1 }
-  }
-
-  format
-}
-
-fn ColumnFormat.show(self, count: Int) -> Text {
-  require count % @divisor == 0  // Nothing is rounded for show.
-
-  decimal.text(count / @divisor, @places)
 }
