@@ -13,16 +13,8 @@ type Statement {
   by_name: List<Share>,
   spellings: Map<Text, Text>,
   claim_format: ColumnFormat,
-  common_factor: Int,
 }
   claim is_permutation(@by_name, @division.shares)
-  claim is_common_factor(@common_factor, @division)
-
-spec fn is_common_factor(factor: Int, division: Division) -> Bool {
-  factor > 0
-    and division.total % factor == 0
-    and every share in division.shares { share.lost % factor == 0 }
-}
 
 pub fn write(
   tank: Grams,
@@ -38,23 +30,22 @@ pub fn write(
     by_name: division.by_name(),
     spellings: choose_spellings(deliveries),
     claim_format: ColumnFormat.fitting(deliveries.map(delivery => delivery.claimed()), 6),
-    common_factor: common_factor(division),
   }
 
   var parts: List<Text> = [
     "Oil in the tank: {tank} g\n",
-    statement.claims(),
-    statement.exact_shares(),
-    statement.leftovers(),
+    statement.part_1_claims(),
+    statement.part_2_exact_shares(),
+    statement.part_3_leftovers(),
   ]
 
   if settled is some(figures) {
-    parts.push(statement.final_shares("4. Each grower's share is:"))
-    parts.push(statement.dues(figures, terms))
-    parts.push(statement.what_is_left(figures))
-    parts.push(statement.payouts(figures))
+    parts.push(statement.part_4_final_shares("4. Each grower's share is:"))
+    parts.push(statement.part_5_dues(figures, terms))
+    parts.push(statement.part_6_what_is_left(figures))
+    parts.push(statement.part_7_payouts(figures))
   } else {
-    parts.push(statement.final_shares("4. Each grower takes home:"))
+    parts.push(statement.part_4_final_shares("4. Each grower takes home:"))
   }
 
   parts.join("\n")
@@ -71,44 +62,11 @@ fn choose_spellings(deliveries: [Delivery]) -> Map<Text, Text> {
   spellings
 }
 
-fn common_factor(division: Division) -> Int {
-  claim is_common_factor(result, division)
-
-  var factor = division.total
-  for share in division.shares { factor = factor.gcd(share.lost) }
-  factor
-}
-
 fn Statement.name_of(self, grower: Str) -> Text {
   @spellings.get(grower) else panic("every grower has a delivery")
 }
 
-// All fractions keep one denominator, so that a reader can compare them.
-fn fraction_lost(share: Share, division: Division, factor: Int) -> Text {
-  proved require division.shares.has(share), is_common_factor(factor, division)
-
-  // What's printed is exactly the fraction that was lost.
-  claim if share.lost == 0 {
-    result == "0"
-  } else {
-    any above: Int {
-      any below: Int {
-        result == "{above}/{below}" and below > 0 and above * division.total == share.lost * below
-      }
-    }
-  }
-
-  if share.lost == 0 { return "0" }
-  "{share.lost / factor}/{division.total / factor}"
-}
-
-// Returns a line to add to a heading, or nothing if no tie decided a gram.
-fn tie_note(division: Division) -> Str {
-  if not apportion.tie_decided_a_gram(division.shares) { return "" }
-  "\n   There was an exact tie for the last gram, settled in order of name."
-}
-
-fn Statement.claims(self) -> Text {
+fn Statement.part_1_claims(self) -> Text {
   fruit = ColumnFormat.fitting(@deliveries.map(delivery => Int(delivery.fruit)), 3)
   oil = ColumnFormat.fitting(@deliveries.map(delivery => Int(delivery.oil)), 4)
   var rows: Rows = [["Grower", "Fruit (kg)", "Oil (%)", "Claim (g)"]]
@@ -127,14 +85,15 @@ fn Statement.claims(self) -> Text {
   section(heading, rows, closing: [total_row])
 }
 
-fn Statement.exact_shares(self) -> Text {
+fn Statement.part_2_exact_shares(self) -> Text {
+  factor = common_factor(@division)
   var rows: Rows = [["Grower", "Claims (g)", "Rounded down (g)", "Fraction lost"]]
   for share in @by_name {
     rows.push([
       @name_of(share.basis.grower),
       @claim_format.show(share.basis.amount),
       "{share.rounded_down}",
-      fraction_lost(share, @division, @common_factor),
+      fraction_lost(share, @division, factor),
     ])
   }
 
@@ -144,19 +103,20 @@ fn Statement.exact_shares(self) -> Text {
   section(heading, rows, closing: [total_row])
 }
 
-fn Statement.leftovers(self) -> Text {
+fn Statement.part_3_leftovers(self) -> Text {
   leftover = apportion.leftover_grams(@division.shares)
   if leftover == 0 {
     return "3. Every share came out whole, so nothing is left over.\n"
   }
 
+  factor = common_factor(@division)
   var rows: Rows = [["Grower", "Fraction lost", "About", "Leftover (g)"]]
   for share in @division.shares {
     thousandths =
       share.lost.mul_div(1000, @division.total, :half_up) else panic("it's at most 1000")
     rows.push([
       @name_of(share.basis.grower),
-      fraction_lost(share, @division, @common_factor),
+      fraction_lost(share, @division, factor),
       decimal.text(thousandths, 3),
       "{Int(share.gets_leftover)}",
     ])
@@ -167,20 +127,14 @@ fn Statement.leftovers(self) -> Text {
   section(heading + tie_note(@division), rows, closing: [total_row])
 }
 
-fn Statement.final_shares(self, heading: Str) -> Text {
+fn Statement.part_4_final_shares(self, heading: Str) -> Text {
   var rows: Rows = [["Grower", "Share (g)"]]
   for share in @by_name { rows.push([@name_of(share.basis.grower), "{share.grams()}"]) }
   total_row: List<Text> = ["Total", "{@by_name.sum(share => share.grams())}"]
   section(heading, rows, closing: [total_row])
 }
 
-// Returns a line to add to a heading, or nothing if no taking is a volume.
-fn litre_note(terms: [Term]) -> Text {
-  if not terms.any(term => term is :taking(_, :volume(_))) { return "" }
-  "\n   A litre of oil counts as {pressing.grams_per_litre} g."
-}
-
-fn Statement.dues(self, settled: Settlement, terms: [Term]) -> Text {
+fn Statement.part_5_dues(self, settled: Settlement, terms: [Term]) -> Text {
   accounts = settled.accounts
   rate = ColumnFormat.fitting(accounts.map(account => Int(account.rate)), 4)
   var rows: Rows = [["Grower", "Share (g)", "Toll (%)", "Toll (g)", "Taken (g)", "Due (g)"]]
@@ -207,7 +161,7 @@ fn Statement.dues(self, settled: Settlement, terms: [Term]) -> Text {
   section(heading + litre_note(terms), rows, closing: [total_row])
 }
 
-fn Statement.what_is_left(self, settled: Settlement) -> Text {
+fn Statement.part_6_what_is_left(self, settled: Settlement) -> Text {
   opening = "6. The {settled.left} g left in the tank"
   rationing = settled.rationing else return "{opening} covers what the growers are due.\n"
 
@@ -237,7 +191,7 @@ fn Statement.what_is_left(self, settled: Settlement) -> Text {
   section(heading, rows, closing: [total_row])
 }
 
-fn Statement.payouts(self, settled: Settlement) -> Text {
+fn Statement.part_7_payouts(self, settled: Settlement) -> Text {
   var rows: Rows = [["Grower", "Pour (g)", "Still owed (g)", "Owes back (g)"]]
   for at, account in settled.accounts {
     rows.push(payout_row(@name_of(account.grower), [settled.payouts[at]]))
@@ -256,4 +210,49 @@ fn payout_row(name: Str, payouts: [Payout]) -> List<Text> {
     "{payouts.sum(payout => payout.still_owed())}",
     "{payouts.sum(payout => payout.owes_back())}",
   ]
+}
+
+spec fn is_common_factor(factor: Int, division: Division) -> Bool {
+  factor > 0
+    and division.total % factor == 0
+    and every share in division.shares { share.lost % factor == 0 }
+}
+
+fn common_factor(division: Division) -> Int {
+  claim is_common_factor(result, division)
+
+  var factor = division.total
+  for share in division.shares { factor = factor.gcd(share.lost) }
+  factor
+}
+
+// All fractions keep one denominator, so that a reader can compare them.
+fn fraction_lost(share: Share, division: Division, factor: Int) -> Text {
+  proved require division.shares.has(share), is_common_factor(factor, division)
+
+  // What's printed is exactly the fraction that was lost.
+  claim if share.lost == 0 {
+    result == "0"
+  } else {
+    any above: Int {
+      any below: Int {
+        result == "{above}/{below}" and below > 0 and above * division.total == share.lost * below
+      }
+    }
+  }
+
+  if share.lost == 0 { return "0" }
+  "{share.lost / factor}/{division.total / factor}"
+}
+
+// Returns a line to add to a heading, or nothing if no tie decided a gram.
+fn tie_note(division: Division) -> Str {
+  if not apportion.tie_decided_a_gram(division.shares) { return "" }
+  "\n   There was an exact tie for the last gram, settled in order of name."
+}
+
+// Returns a line to add to a heading, or nothing if no taking is a volume.
+fn litre_note(terms: [Term]) -> Text {
+  if not terms.any(term => term is :taking(_, :volume(_))) { return "" }
+  "\n   A litre of oil counts as {pressing.grams_per_litre} g."
 }
