@@ -18,8 +18,7 @@
    gram, with half a gram going up.
 9. The statement shows the figures that my share really came from. Every amount that's taken, due,
    poured or owed is shown in whole grams.
-10. Tolls and takings change nothing in parts 1 to 4 of the statement but the last heading. A file
-    without them gets just those parts, and a file with no volume gets no mention of litres.
+10. Tolls and takings change nothing in parts 1 to 4 of the statement but the last heading.
 11. A warning changes neither the statement nor the exit code.
 12. In every table, an Arabic or Hebrew name stands between left-to-right marks, which take no
     width.
@@ -67,7 +66,6 @@
 - Only a comment that would be accepted as a delivery is warned of. So "# 12, 250 kg" isn't, and nor
   is a toll or a taking that's struck out. A comment gets no second warning, for an unlikely test
   result or for a name like Total.
-- A statement that can't be written isn't followed by any warnings.
 
 ### The statement
 - A grower whose claims come to nothing, at 0% or 0 kg, is still listed, with 0 g. An empty tank
@@ -76,6 +74,6 @@
   favors capitals. Only the spellings on their deliveries count.
 - A name that's over 60 columns wide is printed in full, but its figures aren't lined up.
 - Part 3's "About" column is the only rounded decimal in the statement, and decides nothing.
-- Any toll or taking brings parts 5 to 7 with it, even one of 0% or 0 g.
+- Even a toll of 0% or a taking of 0 g brings parts 5 to 7 with it.
 - Part 5's decimals go by the rates that it shows, so a `mill toll` that nobody pays adds none.
 - Part 6 lists the growers by name.
