@@ -91,7 +91,7 @@ proof fn picking_in_any_order<T: Exact>(a: [Line], b: [Line], pick: fn(Line) -> 
     a.filter_map(pick).count_of(item) == b.filter_map(pick).count_of(item)
   } by {
     one_item_per_line(a, pick, item)
-    one_item_per_line(b, pick, item)
+    one_item_per_line(b, pick, item)  // It holds for the shuffled file too.
   }
 }
 
