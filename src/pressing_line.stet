@@ -192,26 +192,22 @@ pub fn read_line(line: Str) -> Line {
     split_line(line) returns :cells(row) and row.size >= 2 and not cells.ends_in_weight_unit(row[1])
   }
 
-  // A line has no subject if it can't be split into cells, or its name can't be read.
-  var subject_found: Subject? = none
-  {
-    row = match split_line(line) {
-      :comment(text) => return :comment(text)
-      :cells(found) => found
-    }
+  split = split_line(line) catch mistake { return :bad(none, explain(mistake)) }
+  row = match take split {
+    :comment(text) => return :comment(text)
+    :cells(found) => found
+  }
 
-    name = names.read_name(row.first() else return :blank)
-    if name.key.starts_with("#") { fail LayoutMistake.hash_before_name }
-    if not line.has(',') { fail LayoutMistake.no_commas }
+  first = row.first() else return :blank
+  name = names.read_name(first) catch mistake { return :bad(none, mistake.message) }
+  if name.key.starts_with("#") { return :bad(none, explain(:hash_before_name)) }
+  if not line.has(',') { return :bad(none, explain(:no_commas)) }
 
-    subject = subject_of(name.key, row)
-    subject_found = subject
-    read_figures(subject, name, row)
-  } catch e {
+  subject = subject_of(name.key, row)
+  read_figures(subject, name, row) catch e {
     match e {
-      LayoutMistake(mistake) => :bad(subject_found, explain(mistake))
-      names.Mistake(mistake) => :bad(subject_found, mistake.message)
-      cells.Mistake(mistake) => :bad(subject_found, mistake.message())
+      LayoutMistake(mistake) => :bad(subject, explain(mistake))
+      cells.Mistake(mistake) => :bad(subject, mistake.message())
     }
   }
 }
